@@ -1,0 +1,56 @@
+// Four counts in one word, which one subtraction compares all at once.
+//
+//     63 62      48 47 46      32 31 30      16 15 14       0
+//     |G|  lane 3  |G |  lane 2  |G |  lane 1  |G |  lane 0  |
+//
+// Each lane has a guard bit, G, above it. A word of free space has its guards set, and a word of
+// sizes has them clear. When sizes are subtracted from free space, a lane that runs short borrows
+// its own guard, so the borrow both marks that lane and never reaches the next one.
+
+pub const max_count = 0x7fff
+pub const guards: u64 = 0x8000_8000_8000_8000
+
+pub type Count = Int where 0 <= it <= max_count
+pub type Lane = Int where 0 <= it < 4
+
+// Makes a word of sizes.
+pub fn join(a: Count, b: Count, c: Count, d: Count) -> u64 {
+  claim is_sizes(result)
+  claim get(result, 0) == a and get(result, 1) == b and get(result, 2) == c and get(result, 3) == d
+
+  u64(a) | (u64(b) << 16) | (u64(c) << 32) | (u64(d) << 48)
+}
+
+pub fn get(word: u64, lane: Lane) -> Count { Int((word >> (16 * lane)) & max_count) }
+
+// Makes a word of free space that has room for exactly these sizes.
+pub fn space_for(sizes: u64) -> u64 {
+  claim is_space(result)
+  claim every lane in 0..4 { get(result, lane) == get(sizes, lane) }
+
+  sizes | guards
+}
+
+// Returns the guards of the lanes that are too small, so zero means that all four sizes fit.
+pub fn shortfall(space: u64, sizes: u64) -> u64 {
+  claim if is_space(space) and is_sizes(sizes) { (result == 0) == has_room(space, sizes) }
+
+  ~(space -% sizes) & guards
+}
+
+// Returns the space that's left once sizes that fit have been taken from it.
+pub fn subtract(space: u64, sizes: u64) -> u64 {
+  claim if is_space(space) and is_sizes(sizes) and has_room(space, sizes) {
+    is_space(result)
+      and every lane in 0..4 { get(result, lane) == get(space, lane) - get(sizes, lane) }
+  }
+
+  space -% sizes
+}
+
+pub spec fn is_space(word: u64) -> Bool { (word & guards) == guards }
+pub spec fn is_sizes(word: u64) -> Bool { (word & guards) == 0 }
+
+pub spec fn has_room(space: u64, sizes: u64) -> Bool {
+  every lane in 0..4 { get(sizes, lane) <= get(space, lane) }
+}
