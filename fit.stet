@@ -1,0 +1,74 @@
+// The fit test by itself, for callers who write their own search.
+//
+// A Scale turns each item into a Parcel, once. A Room then says whether a parcel can join a tote,
+// with one subtraction for all four limits and one AND for the goods that must stay apart.
+
+pub module
+
+must not panic
+
+import ./src/gauge { Gauge }
+import ./src/goods
+import ./src/lanes
+
+pub type Item = goods.Item
+
+pub type Amounts = goods.Amounts
+
+// Measures items for totes of one size. Use its parcels only with its own rooms.
+pub type Scale { weight: Gauge, bulk: Gauge, chilled: Gauge, fragile: Gauge }
+
+// An item in two words. `marks` has its kinds in the low half, and those it avoids in the high
+// half.
+pub type Parcel { sizes: u64, marks: u64 }
+  claim lanes.is_sizes(@sizes)
+
+// What a tote can still take. `bans` has the marks of its contents with their halves swapped, so
+// that one AND tests for a clash in both directions.
+pub type Room { space: u64, bans: u64 }
+  claim lanes.is_space(@space)
+
+pub fn Scale.new(limits: Amounts) -> Scale {
+  Scale {
+    weight: Gauge(limits.weight),
+    bulk: Gauge(limits.bulk),
+    chilled: Gauge(limits.chilled),
+    fragile: Gauge(limits.fragile),
+  }
+}
+
+// Returns the room in an empty tote.
+pub fn Scale.empty_room(self) -> Room {
+  sizes = lanes.join(@weight.capacity, @bulk.capacity, @chilled.capacity, @fragile.capacity)
+  Room { space: lanes.space_for(sizes), bans: 0 }
+}
+
+// Returns none if the item is over one of the limits by itself.
+pub fn Scale.measure(self, item: Item) -> Parcel? {
+  sizes = lanes.join(
+    try @weight.count(item.size.weight),
+    try @bulk.count(item.size.bulk),
+    try @chilled.count(item.size.chilled),
+    try @fragile.count(item.size.fragile),
+  )
+
+  Parcel { sizes, marks: marks_of(item) }
+}
+
+fn marks_of(item: Item) -> u64 { u64(item.kinds) | (u64(item.avoids) << 32) }
+
+// Whether the parcel can join this tote. The `|` keeps it free of branches, as `and` wouldn't.
+pub fn Room.fits(self, parcel: Parcel) -> Bool {
+  claim result == (lanes.has_room(@space, parcel.sizes) and (@bans & parcel.marks) == 0)
+  claim never allocates
+
+  (lanes.shortfall(@space, parcel.sizes) | (@bans & parcel.marks)) == 0
+}
+
+// Returns the room that's left once the parcel is in, or none if it doesn't fit.
+pub fn Room.after(self, parcel: Parcel) -> Room? {
+  claim (result is not none) == @fits(parcel)
+
+  if not @fits(parcel) { return none }
+  Room { space: lanes.subtract(@space, parcel.sizes), bans: @bans | parcel.marks.rotate_left(32) }
+}
