@@ -5,15 +5,16 @@
 
 pub module
 
+part fit_proof
+
 must not panic
 
 import ./src/gauge { Gauge }
 import ./src/goods
 import ./src/lanes
 
-pub type Item = goods.Item
-
 pub type Amounts = goods.Amounts
+pub type Item = goods.Item
 
 // Measures items for totes of one size. Use its parcels only with its own rooms.
 pub type Scale { weight: Gauge, bulk: Gauge, chilled: Gauge, fragile: Gauge }
@@ -29,6 +30,8 @@ pub type Room { space: u64, bans: u64 }
   claim lanes.is_space(@space)
 
 pub fn Scale.new(limits: Amounts) -> Scale {
+  claim result.limits() == limits
+
   Scale {
     weight: Gauge(limits.weight),
     bulk: Gauge(limits.bulk),
@@ -39,12 +42,17 @@ pub fn Scale.new(limits: Amounts) -> Scale {
 
 // Returns the room in an empty tote.
 pub fn Scale.empty_room(self) -> Room {
+  claim @accounts_for(result, [])
+
   sizes = lanes.join(@weight.capacity, @bulk.capacity, @chilled.capacity, @fragile.capacity)
   Room { space: lanes.space_for(sizes), bans: 0 }
 }
 
 // Returns none if the item is over one of the limits by itself.
 pub fn Scale.measure(self, item: Item) -> Parcel? {
+  claim (result is not none) == goods.are_within([item], @limits())
+  claim if result is some(parcel) { @stands_for(parcel, item) and @empty_room().fits(parcel) }
+
   sizes = lanes.join(
     try @weight.count(item.size.weight),
     try @bulk.count(item.size.bulk),
