@@ -80,3 +80,9 @@ pub fn Room.after(self, parcel: Parcel) -> Room? {
   if not @fits(parcel) { return none }
   Room { space: lanes.subtract(@space, parcel.sizes), bans: @bans | parcel.marks.rotate_left(32) }
 }
+
+// The parcel's rounded weight, bulk, chilled space and fragile space, to rank placements by.
+pub fn Parcel.counts(self) -> [Int; 4] { lanes.split(@sizes) }
+
+// What's free in each lane, in the same order and units as a parcel's counts.
+pub fn Room.counts(self) -> [Int; 4] { lanes.split(@space) }

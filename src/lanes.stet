@@ -23,6 +23,8 @@ pub fn join(a: Count, b: Count, c: Count, d: Count) -> u64 {
 
 pub fn get(word: u64, lane: Lane) -> Count { Int((word >> (16 * lane)) & max_count) }
 
+pub fn split(word: u64) -> [Int; 4] { [get(word, 0), get(word, 1), get(word, 2), get(word, 3)] }
+
 // Makes a word of free space that has room for exactly these sizes.
 pub fn space_for(sizes: u64) -> u64 {
   claim is_space(result)

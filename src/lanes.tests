@@ -1,4 +1,5 @@
 expect join(1, 2, 3, max_count) == 0x7fff_0003_0002_0001
+expect split(space_for(join(1, 2, 3, max_count))) == [1, 2, 3, max_count]
 
 test "an exact fit leaves only the guards" (a: Count, b: Count, c: Count, d: Count) {
   sizes = join(a, b, c, d)

@@ -1,6 +1,6 @@
-// The spec's rules for one tote, in real units and with no bit tricks.
+// The spec's rules, in real units and with no bit tricks.
 
-import totes { Amounts, Item }
+import totes { Amounts, Item, Plan }
 
 pub fn is_within(items: [Item], limits: Amounts) -> Bool {
   items.sum(item => item.size.weight) <= limits.weight
@@ -17,4 +17,32 @@ pub fn is_safe(items: [Item], limits: Amounts) -> Bool {
   }
 
   is_within(items, limits)
+}
+
+pub fn items_in(plan: Plan, tote: Size) -> List<Item> {
+  plan.contents(tote).map(id => plan.items[id])
+}
+
+// What has to be true of a plan after every call.
+pub fn expect_sound(plan: Plan) {
+  var ids = plan.left_out()
+  for tote in plan.totes_in_use() {
+    expect tote < plan.cart.totes
+    expect is_safe(items_in(plan, tote), plan.cart.limits)
+    ids.append(plan.contents(tote))
+  }
+
+  expect ids.sorted() == List.filled_by(plan.items.size, id => id)
+  for id, place in plan.places {
+    expect (place is :too_big) == not is_within([plan.items[id]], plan.cart.limits)
+  }
+}
+
+// Nothing was left out that a shopper could just drop in. The limits mustn't need rounding.
+pub fn expect_no_easy_room(plan: Plan) {
+  for id in plan.left_out() {
+    for tote in 0..plan.cart.totes {
+      expect not is_safe(items_in(plan, tote) + [plan.items[id]], plan.cart.limits)
+    }
+  }
 }

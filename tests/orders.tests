@@ -1,0 +1,34 @@
+// Orders for the other tests to pack.
+
+import totes { Amounts, Cart, Item, Kinds }
+
+pub const food: Kinds = 1
+
+pub fn weighing(weight: Size) -> Item { Item { size: Amounts { weight, bulk: 0 }, kinds: food } }
+pub fn bleach(weight: Size) -> Item { Item { size: Amounts { weight, bulk: 0 }, avoids: food } }
+pub fn by_weight(weights: [Size]) -> List<Item> { weights.map(weight => weighing(weight)) }
+
+// Each tote holds a weight of 10.
+pub fn cart_of(count: Size) -> Cart {
+  Cart { totes: count, limits: Amounts { weight: 10, bulk: 0 } }
+}
+
+// Generated items are drawn from these few values, so that they often fill a tote or clash.
+pub type Little = Int where 0 <= it <= 9
+pub type FewKinds = Int where 0 <= it <= 5
+pub type FewTotes = Int where 0 <= it <= 6
+
+pub data Drawn { size: [Little; 4], kind: FewKinds, avoided: FewKinds? }
+
+pub fn Drawn.item(self) -> Item {
+  Item {
+    size: Amounts { weight: @size[0], bulk: @size[1], chilled: @size[2], fragile: @size[3] },
+    kinds: u32(1) << @kind,
+    avoids: if @avoided is some(kind) { u32(1) << kind } else { 0 },
+  }
+}
+
+// A drawn item can be too big for this cart's fragile space.
+pub fn small_cart(count: FewTotes) -> Cart {
+  Cart { totes: count, limits: Amounts { weight: 15, bulk: 20, chilled: 18, fragile: 8 } }
+}
