@@ -7,6 +7,10 @@ pub module
 import ./fit { Parcel, Scale }
 import ./src/goods
 import ./src/layout { Layout }
+import ./src/search { Search }
+
+// Effort is roughly how many placements a search may try. This many take a few milliseconds.
+pub const default_effort = 1_000_000
 
 pub type Amounts = goods.Amounts
 pub type Kinds = goods.Kinds
@@ -35,8 +39,9 @@ pub type Plan {
   pub readonly places: List<Place>,
 } where places.size == items.size
 
-// Finds a tote for each item. Those that it can't place are in the plan's `left_out`.
-pub fn pack(items: [Item], cart: Cart) -> Plan {
+// Finds a tote for each item, using as few totes as it can. Those that it can't place are in the
+// plan's `left_out`.
+pub fn pack(items: [Item], cart: Cart, effort: Size = default_effort) -> Plan {
   claim result.items == items and result.cart == cart
 
   scale = Scale(cart.limits)
@@ -51,9 +56,8 @@ pub fn pack(items: [Item], cart: Cart) -> Plan {
   }
 
   var draft = Layout { empty: scale.empty_room(), max_totes: cart.totes }
-  for piece in layout.rank(parcels, draft.empty) {
-    _ = draft.add_to_first_fit(piece) or draft.add_to_spare_tote(piece)
-  }
+  var searcher = Search(effort)
+  searcher.pack(edit draft, layout.rank(parcels, draft.empty))
 
   var plan = Plan { cart, items, places }
   plan.adopt(draft)

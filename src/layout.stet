@@ -4,20 +4,48 @@ import arrays
 import ../fit { Parcel, Room }
 
 // Even a piece with no size can be in the way, by clashing with another.
-const least_priority = 0.001
+const least_heft = 0.001
 
-// An item that's free to move. The higher its priority, the harder it is to find room for.
-pub data Piece { id: Size, parcel: Parcel, priority: F64 }
+// An item that's free to move. Its heft says how hard it looks to find room for. Its priority
+// starts out the same, and rises whenever it does turn out hard.
+pub data Piece { id: Size, parcel: Parcel, heft: F64, priority: F64 }
 
 // A piece only gets in through `add`, so a search can't overfill a tote or mix what must stay
-// apart.
-pub type Tote { pub readonly room: Room, pub readonly pieces: List<Piece> = [] }
+// apart. `base` is the room without any of the pieces, which are kept highest priority first.
+pub type Tote { base: Room, pub readonly room: Room, pub readonly pieces: List<Piece> = [] }
 
-pub fn Tote.new(empty: Room) -> Tote { Tote { room: empty } }
+pub fn Tote.new(empty: Room) -> Tote { Tote { base: empty, room: empty } }
 
 pub fn Tote.add(edit self, piece: Piece) {
   @room = @room.after(piece.parcel) else panic("a piece was added to a tote that it doesn't fit")
-  @pieces.push(piece)
+  @pieces.insert(@pieces.partition_point(held => held.priority >= piece.priority), piece)
+}
+
+// Adds the piece first and then as many of the others as still fit, and pushes the rest to `out`.
+pub fn Tote.swap_in(edit self, piece: Piece, edit out: List<Piece>) {
+  others = replace(edit @pieces, [])
+  @pieces.reserve(others.size + 1)
+  @room = @base
+  @add(piece)
+  for other in others {
+    if @room.fits(other.parcel) { @add(other) } else { out.push(other) }
+  }
+}
+
+// Returns the total priority of what `swap_in` would push out, if that's under `to_beat`. This is
+// the search's hot loop.
+pub fn Tote.swap_cost(self, parcel: Parcel, to_beat: F64) -> F64? {
+  var room = try @base.after(parcel), cost = 0.0
+  for other in @pieces {
+    if room.after(other.parcel) is some(rest) {
+      room = rest
+    } else {
+      cost += other.priority
+      if cost >= to_beat { return none }
+    }
+  }
+
+  cost
 }
 
 // Totes are listed as they're needed, so a cart may have far more than `totes` does.
@@ -49,7 +77,7 @@ pub fn Layout.totes_by_id(self, id_count: Size) -> List<Size?> {
   found
 }
 
-// Makes a piece of each id and parcel, highest priority first. A piece's priority is its share of a
+// Makes a piece of each id and parcel, highest priority first. A piece's heft is its share of a
 // tote in each lane, weighted by how many totes' worth of that lane all of them need.
 pub fn rank(parcels: [(Size, Parcel)], empty: Room) -> List<Piece> {
   // The 1 keeps a lane that has no capacity from dividing by zero.
@@ -61,9 +89,9 @@ pub fn rank(parcels: [(Size, Parcel)], empty: Room) -> List<Piece> {
 
   var pieces = List<Piece>()
   for (id, parcel) in parcels {
-    var priority = least_priority
-    for lane, count in parcel.counts() { priority += F64(count) * prices[lane] }
-    pieces.push(Piece { id, parcel, priority })
+    var heft = least_heft
+    for lane, count in parcel.counts() { heft += F64(count) * prices[lane] }
+    pieces.push(Piece { id, parcel, heft, priority: heft })
   }
 
   pieces.sort_by(piece => -piece.priority)

@@ -1,5 +1,6 @@
 // Orders for the other tests to pack.
 
+import random
 import totes { Amounts, Cart, Item, Kinds }
 
 pub const food: Kinds = 1
@@ -17,6 +18,7 @@ pub fn cart_of(count: Size) -> Cart {
 pub type Little = Int where 0 <= it <= 9
 pub type FewKinds = Int where 0 <= it <= 5
 pub type FewTotes = Int where 0 <= it <= 6
+pub type Effort = Int where 0 <= it <= 1_000
 
 pub data Drawn { size: [Little; 4], kind: FewKinds, avoided: FewKinds? }
 
@@ -31,4 +33,14 @@ pub fn Drawn.item(self) -> Item {
 // A drawn item can be too big for this cart's fragile space.
 pub fn small_cart(count: FewTotes) -> Cart {
   Cart { totes: count, limits: Amounts { weight: 15, bulk: 20, chilled: 18, fragile: 8 } }
+}
+
+// About three of these fill one of the small cart's totes.
+pub fn random_item(edit rng: random.Rng) -> Item {
+  size: [Little; 4] = [rng.below(10), rng.below(10), rng.below(10), rng.below(5)]
+  Drawn {
+    size,
+    kind: rng.below(6),
+    avoided: if rng.chance(0.25) { rng.below(6) } else { none },
+  }.item()
 }

@@ -1,5 +1,6 @@
+import random
 import totes { Cart, Item }
-import ./orders { Drawn, FewTotes, bleach, by_weight, cart_of, small_cart, weighing }
+import ./orders { Drawn, Effort, FewTotes, bleach, by_weight, cart_of, small_cart, weighing }
 import ./plain
 
 test "an empty order needs no totes" {
@@ -14,7 +15,7 @@ test "large items go in first, and small ones fill the gaps" {
 }
 
 test "bleach gets a tote of its own" {
-  plan = totes.pack([weighing(2), bleach(1), weighing(1)], cart_of(2))
+  plan = totes.pack([weighing(2), bleach(1), weighing(1)], cart_of(2), effort: 1_000)
   expect plan.contents(0) == [0, 2] and plan.contents(1) == [1]
 }
 
@@ -24,12 +25,45 @@ test "what's left out is reported, with the reason" {
   expect plan.left_out() == [0, 2]
 }
 
-test "a crowded order keeps the rules" (drawn: List<Drawn>, count: FewTotes) {
-  plan = totes.pack(drawn.map(one => one.item()), small_cart(count))
+test "a crowded order keeps the rules" (drawn: List<Drawn>, count: FewTotes, effort: Effort) {
+  plan = totes.pack(drawn.map(one => one.item()), small_cart(count), effort)
   plain.expect_sound(plan)
   plain.expect_no_easy_room(plan)
 }
 
-test "any items and any cart keep the rules" (items: List<Item>, cart: Cart) {
-  plain.expect_sound(totes.pack(items, cart))
+test "any items and any cart keep the rules" (items: List<Item>, cart: Cart, effort: Effort) {
+  plain.expect_sound(totes.pack(items, cart, effort))
+}
+
+// First fit makes 5 + 4, 4 + 3 + 2 and 2, and no single move helps.
+const awkward: List<Size> = [5, 4, 4, 3, 2, 2]
+
+test "a swap empties a tote" {
+  expect totes.pack(by_weight(awkward), cart_of(3), effort: 0).totes_in_use() == [0, 1, 2]
+  plan = totes.pack(by_weight(awkward), cart_of(3))
+  expect plan.totes_in_use() == [0, 1] and plan.left_out() == []
+  plain.expect_sound(plan)
+}
+
+test "a swap gets the last item onto a full cart" {
+  expect totes.pack(by_weight(awkward), cart_of(2), effort: 0).left_out() == [5]
+  expect totes.pack(by_weight(awkward), cart_of(2)).left_out() == []
+}
+
+test "searching never leaves out more, or uses more totes" (drawn: List<Drawn>, count: FewTotes) {
+  items = drawn.map(one => one.item())
+  quick = totes.pack(items, small_cart(count), effort: 0)
+  searched = totes.pack(items, small_cart(count), effort: 1_000)
+  expect searched.left_out().all(id => quick.left_out().has(id))
+  expect quick.totes_in_use().first_items(searched.totes_in_use().size) == searched.totes_in_use()
+}
+
+// The search doesn't promise the best plan, so these orders are fixed and not generated.
+test "small orders take as few totes as trying every way would" {
+  var rng = random.new(each(0..100))
+  items = List.filled_by(9, _ => orders.random_item(edit rng))
+  cart = Cart { ..small_cart(0), totes: items.size }
+  plan = totes.pack(items, cart, effort: 3_000)
+  var one_fewer = List<List<Item>>.filled(plan.totes_in_use().size - 1, [])
+  expect plan.left_out() == [] and not plain.can_add(items, edit one_fewer, cart.limits)
 }

@@ -46,3 +46,18 @@ pub fn expect_no_easy_room(plan: Plan) {
     }
   }
 }
+
+// Whether there's any way at all to add the items to these totes. It tries every one.
+pub fn can_add(items: [Item], edit loads: [List<Item>], limits: Amounts) -> Bool {
+  item = items.first() else return true
+  for at in 0..loads.size {
+    // One empty tote is as good as another.
+    if loads[at].is_empty() and loads[..at].any(load => load.is_empty()) { continue }
+    loads[at].push(item)
+    is_found = is_safe(loads[at], limits) and can_add(items[1..], edit loads, limits)
+    _ = loads[at].pop()
+    if is_found { return true }
+  }
+
+  false
+}

@@ -1,0 +1,102 @@
+// Moves and swaps pieces between totes, to fit more in or to empty one.
+//
+// A piece that fits nowhere is swapped into the tote where it pushes out the least, and what it
+// pushes out looks for room in turn. A piece's priority rises each time it has to do that, so the
+// awkward ones come to stay put, and the search doesn't go round in circles.
+
+import random
+import ../fit { Room }
+import ./layout { Layout, Piece, Tote }
+
+// `effort` is the number of fit tests that are left. A step that has begun may overdraw it.
+pub type Search { effort: Int, rng: random.Rng }
+
+// The seed is fixed, so that the same calls always give the same plan.
+pub fn Search.new(effort: Size) -> Search { Search { effort, rng: random.new(0) } }
+
+// Adds as many of the pieces as it can, which come highest priority first. If they all go in, it
+// goes on to empty totes.
+pub fn Search.pack(edit self, edit draft: Layout, pieces: [Piece]) {
+  var stranded = List<Piece>()
+  for piece in pieces {
+    if not (draft.add_to_first_fit(piece) or draft.add_to_spare_tote(piece)) {
+      stranded.push(piece)
+    }
+  }
+
+  // The easiest go first, and one that turns out to be hopeless leaves some effort for the rest.
+  var left_out = List<Piece>()
+  for piece in reverse stranded {
+    if not @squeeze_in(edit draft, [piece], @effort / 2) { left_out.push(piece) }
+  }
+
+  // A later squeeze may have opened a gap for a piece that had been given up on.
+  left_out.retain(piece => not draft.add_to_first_fit(piece))
+  if left_out.is_empty() { @empty_totes(edit draft) }
+}
+
+// Shares out the least loaded tote among the others, again and again until that fails.
+fn Search.empty_totes(edit self, edit draft: Layout) {
+  for _ in 0..draft.totes.size {
+    at = draft.totes.find_min_by(tote => load(tote, draft.empty)) else return
+    var fewer = copy draft
+    emptied = fewer.totes.remove(at)
+    if not @squeeze_in(edit fewer, emptied.pieces, @effort) { return }
+    draft = fewer
+  }
+}
+
+// The shares of its lanes that a tote has used, added up.
+fn load(tote: Tote, empty: Room) -> F64 {
+  var total = 0.0
+  for lane, capacity in empty.counts() {
+    if capacity > 0 { total += 1.0 - F64(tote.room.counts()[lane]) / F64(capacity) }
+  }
+
+  total
+}
+
+// Gets all of the pieces into the draft's totes, or else returns false and leaves it as it was.
+fn Search.squeeze_in(edit self, edit draft: Layout, pieces: [Piece], allowance: Int) -> Bool {
+  if allowance <= 0 { return false }
+  stop_at = @effort - allowance
+  @effort -= draft.totes.size
+  if not has_total_room(draft, pieces) { return false }
+
+  var trial = copy draft, waiting = copy pieces
+  while waiting.find_max_by(piece => piece.priority) is some(hardest) {
+    decreases @effort - stop_at
+
+    @effort -= waiting.size + trial.totes.size
+    if @effort <= stop_at { return false }
+    piece = waiting.swap_remove(hardest)
+    if not (trial.add_to_first_fit(piece) or @swap_in(edit trial, piece, edit waiting)) {
+      return false
+    }
+  }
+
+  draft = trial
+  true
+}
+
+// Makes the cheapest swap that gets the piece in, and returns whether there was any.
+fn Search.swap_in(edit self, edit trial: Layout, piece: Piece, edit waiting: List<Piece>) -> Bool {
+  var best: Size? = none, best_cost = F64.infinity()
+  for at, tote in trial.totes {
+    @effort -= tote.pieces.size
+    if tote.swap_cost(piece.parcel, best_cost) is some(cost) { (best, best_cost) = (at, cost) }
+  }
+
+  at = best else return false
+  priority = piece.priority + @rng.float() * piece.heft
+  trial.totes[at].swap_in(Piece { ..piece, priority }, edit waiting)
+  true
+}
+
+// Whether the totes have enough free space between them. If not, there's no point in searching.
+fn has_total_room(draft: Layout, pieces: [Piece]) -> Bool {
+  [0, 1, 2, 3].all(lane => {
+    needed = pieces.sum(piece => piece.parcel.counts()[lane])
+    needed <= draft.totes.sum(tote => tote.room.counts()[lane])
+  })
+}
