@@ -6,7 +6,7 @@ pub module
 
 import ./fit { Parcel, Scale }
 import ./src/goods
-import ./src/layout { Layout }
+import ./src/layout { Layout, Piece, Tote }
 import ./src/search { Search }
 
 // Effort is roughly how many placements a search may try. This many take a few milliseconds.
@@ -20,15 +20,29 @@ pub type Item = goods.Item
 pub data Cart { totes: Size, limits: Amounts }
 
 // Where an item is.
-// - `:planned(tote)`: it's meant for that tote.
+// - `:planned(tote)`: it's meant for that tote, though a later call may move it.
+// - `:packed(tote)`: it's in that tote for good.
 // - `:too_big`: it's left out, since it's over a limit by itself.
 // - `:no_room`: it's left out, since no room was found for it.
-pub type Place = planned(Size) | too_big | no_room
+pub type Place = planned(Size) | packed(Size) | too_big | no_room
 
 pub fn Place.tote(self) -> Size? {
   match self {
-    :planned(tote) => tote
+    :planned(tote) | :packed(tote) => tote
     :too_big | :no_room => none
+  }
+}
+
+// Why a call was refused. The plan is then just as it was.
+pub type Refusal = unknown_item | already_packed | left_out
+
+Refusal is Shown {
+  fn text(self) -> Text {
+    match self {
+      :unknown_item => "the plan has no such item"
+      :already_packed => "the item is already packed"
+      :left_out => "the item was left out, so it has no tote"
+    }
   }
 }
 
@@ -45,24 +59,42 @@ pub fn pack(items: [Item], cart: Cart, effort: Size = default_effort) -> Plan {
   claim result.items == items and result.cart == cart
 
   scale = Scale(cart.limits)
-  var places = List<Place>(), parcels = List<(Size, Parcel)>()
-  for id, item in items {
-    if scale.measure(item) is some(parcel) {
-      parcels.push((id, parcel))
-      places.push(:no_room)
-    } else {
-      places.push(:too_big)
-    }
-  }
+  var plan = Plan { cart, items, places: items.map(item => starting_place(item, scale)) }
+  var draft = plan.search(effort)
 
-  var draft = Layout { empty: scale.empty_room(), max_totes: cart.totes }
-  var searcher = Search(effort)
-  searcher.pack(edit draft, layout.rank(parcels, draft.empty))
-
-  var plan = Plan { cart, items, places }
+  // Nothing is packed yet, so the totes can close up the gaps that emptied ones left.
+  for number, edit tote in draft.totes { tote.number = number }
   plan.adopt(draft)
   plan
 }
+
+fn starting_place(item: Item, scale: Scale) -> Place {
+  if scale.measure(item) is none { :too_big } else { :no_room }
+}
+
+// Records that the shopper has put an item in its planned tote, and returns that tote.
+pub fn Plan.mark_packed(edit self, id: Int) -> Size fails Refusal {
+  claim succeeds == ((old @places).get(id) is some(:planned(_)))
+  claim if succeeds {
+    old @places[id] == :planned(result) and @places[id] == :packed(result)
+  }
+
+  claim if fails { identical(self, old self) }
+
+  place = @places.get(id) else fail :unknown_item
+  tote = match place {
+    :planned(number) => number
+    :packed(_) => fail :already_packed
+    :too_big | :no_room => fail :left_out
+  }
+
+  @places[id] = :packed(tote)
+  tote
+}
+
+// Tries again to place the items that had no room, and then to empty totes. It only moves items
+// that aren't packed, and none of them loses its place on the cart.
+pub fn Plan.improve(edit self, effort: Size = default_effort) { @adopt(@search(effort)) }
 
 // Returns the ids of the items in a tote.
 pub fn Plan.contents(self, tote: Size) -> List<Size> { @ids_where(place => place.tote() == tote) }
@@ -85,6 +117,47 @@ fn Plan.ids_where(self, matches: fn(Place) -> Bool) -> List<Size> {
   }
 
   ids
+}
+
+fn Plan.search(self, effort: Size) -> Layout {
+  var (draft, unplaced) = @draft(@totes_in_use())
+  var searcher = Search(effort)
+  searcher.pack(edit draft, unplaced)
+  draft
+}
+
+// Returns a layout of these totes, and the pieces for the items that have no room, hardest first.
+// The numbers have to be in order, and to include every tote that's in use.
+fn Plan.draft(self, numbers: [Size]) -> (Layout, List<Piece>) {
+  scale = Scale(@cart.limits)
+  var packed = List<List<Parcel>>.filled(numbers.size, []), loose = List<(Size, Parcel)>()
+  for id, place in @places {
+    match place {
+      :packed(tote) => packed[position(numbers, tote)].push(parcel_of(@items[id], scale))
+      :planned(_) | :no_room => loose.push((id, parcel_of(@items[id], scale)))
+      :too_big => {}
+    }
+  }
+
+  var draft = Layout { empty: scale.empty_room(), max_totes: @cart.totes }, unplaced = List<Piece>()
+  for at, number in numbers { draft.totes.push(Tote(number, draft.empty, packed[at])) }
+  for piece in layout.rank(loose, draft.empty) {
+    if @places[piece.id] is :planned(tote) {
+      draft.totes[position(numbers, tote)].add(piece)
+    } else {
+      unplaced.push(piece)
+    }
+  }
+
+  (draft, unplaced)
+}
+
+fn position(numbers: [Size], tote: Size) -> Size {
+  numbers.partition_point(number => number < tote)
+}
+
+fn parcel_of(item: Item, scale: Scale) -> Parcel {
+  scale.measure(item) else panic("an item that's too big wasn't marked as such")
 }
 
 // Gives each item that's free to move the tote that it has in the draft.

@@ -11,10 +11,23 @@ const least_heft = 0.001
 pub data Piece { id: Size, parcel: Parcel, heft: F64, priority: F64 }
 
 // A piece only gets in through `add`, so a search can't overfill a tote or mix what must stay
-// apart. `base` is the room without any of the pieces, which are kept highest priority first.
-pub type Tote { base: Room, pub readonly room: Room, pub readonly pieces: List<Piece> = [] }
+// apart.
+pub type Tote {
+  pub number: Size,
+  pub readonly has_packed: Bool,
+  base: Room,  // What the packed items leave. They aren't pieces, so a search can't move them.
+  pub readonly room: Room,
+  pub readonly pieces: List<Piece> = [],  // The highest priority comes first.
+}
 
-pub fn Tote.new(empty: Room) -> Tote { Tote { base: empty, room: empty } }
+pub fn Tote.new(number: Size, empty: Room, packed: [Parcel]) -> Tote {
+  var base = empty
+  for parcel in packed {
+    base = base.after(parcel) else panic("a packed item doesn't fit its tote")
+  }
+
+  Tote { number, has_packed: not packed.is_empty(), base, room: base }
+}
 
 pub fn Tote.add(edit self, piece: Piece) {
   @room = @room.after(piece.parcel) else panic("a piece was added to a tote that it doesn't fit")
@@ -48,7 +61,7 @@ pub fn Tote.swap_cost(self, parcel: Parcel, to_beat: F64) -> F64? {
   cost
 }
 
-// Totes are listed as they're needed, so a cart may have far more than `totes` does.
+// `totes` has just the totes that are in use, in order of their numbers.
 pub data Layout { empty: Room, max_totes: Size, totes: List<Tote> = [] }
 
 // Puts the piece in the first tote that it fits as things stand, and returns whether there was one.
@@ -61,17 +74,25 @@ pub fn Layout.add_to_first_fit(edit self, piece: Piece) -> Bool {
 // Puts the piece in a tote of its own, and returns whether the cart had one to spare.
 pub fn Layout.add_to_spare_tote(edit self, piece: Piece) -> Bool {
   if @totes.size >= @max_totes { return false }
-  var tote = Tote(@empty)
-  tote.add(piece)
-  @totes.push(tote)
+  number = @lowest_spare_number()
+  @totes.insert(number, Tote(number, @empty, []))
+  @totes[number].add(piece)
   true
+}
+
+fn Layout.lowest_spare_number(self) -> Size {
+  for at, tote in @totes {
+    if tote.number != at { return at }
+  }
+
+  @totes.size
 }
 
 // Returns the tote that each id's piece is in, if any.
 pub fn Layout.totes_by_id(self, id_count: Size) -> List<Size?> {
   var found = List<Size?>.filled(id_count, none)
-  for number, tote in @totes {
-    for piece in tote.pieces { found[piece.id] = number }
+  for tote in @totes {
+    for piece in tote.pieces { found[piece.id] = tote.number }
   }
 
   found

@@ -35,10 +35,12 @@ pub fn Search.pack(edit self, edit draft: Layout, pieces: [Piece]) {
   if left_out.is_empty() { @empty_totes(edit draft) }
 }
 
-// Shares out the least loaded tote among the others, again and again until that fails.
+// Shares out the least loaded tote that has nothing packed among the others, again and again until
+// that fails.
 fn Search.empty_totes(edit self, edit draft: Layout) {
   for _ in 0..draft.totes.size {
-    at = draft.totes.find_min_by(tote => load(tote, draft.empty)) else return
+    at = draft.totes.find_min_by(tote => (tote.has_packed, load(tote, draft.empty))) else return
+    if draft.totes[at].has_packed { return }
     var fewer = copy draft
     emptied = fewer.totes.remove(at)
     if not @squeeze_in(edit fewer, emptied.pieces, @effort) { return }
