@@ -24,24 +24,28 @@ pub data Cart { totes: Size, limits: Amounts }
 // - `:packed(tote)`: it's in that tote for good.
 // - `:too_big`: it's left out, since it's over a limit by itself.
 // - `:no_room`: it's left out, since no room was found for it.
-pub type Place = planned(Size) | packed(Size) | too_big | no_room
+// - `:replaced`: it was substituted, and is no longer wanted.
+pub type Place = planned(Size) | packed(Size) | too_big | no_room | replaced
 
 pub fn Place.tote(self) -> Size? {
   match self {
     :planned(tote) | :packed(tote) => tote
-    :too_big | :no_room => none
+    :too_big | :no_room | :replaced => none
   }
 }
 
 // Why a call was refused. The plan is then just as it was.
-pub type Refusal = unknown_item | already_packed | left_out
+pub type Refusal = unknown_item | already_packed | already_replaced | left_out | too_big | no_room
 
 Refusal is Shown {
   fn text(self) -> Text {
     match self {
       :unknown_item => "the plan has no such item"
       :already_packed => "the item is already packed"
+      :already_replaced => "the item has already been replaced"
       :left_out => "the item was left out, so it has no tote"
+      :too_big => "a substitute is too big for any tote"
+      :no_room => "no room was found for a substitute"
     }
   }
 }
@@ -85,11 +89,45 @@ pub fn Plan.mark_packed(edit self, id: Int) -> Size fails Refusal {
   tote = match place {
     :planned(number) => number
     :packed(_) => fail :already_packed
+    :replaced => fail :already_replaced
     :too_big | :no_room => fail :left_out
   }
 
   @places[id] = :packed(tote)
   tote
+}
+
+// Replaces an item that isn't packed with any number of substitutes, or drops it if there are none.
+// Returns their ids, which follow the plan's last. Either they all get a tote, or nothing changes.
+// Planned items may move to make room, so read their places again afterward.
+pub fn Plan.substitute(
+  edit self,
+  id: Int,
+  substitutes: [Item],
+  effort: Size = default_effort,
+) -> List<Size> fails Refusal {
+  place = @places.get(id) else fail :unknown_item
+  if place is :packed(_) { fail :already_packed }
+  if place is :replaced { fail :already_replaced }
+
+  scale = Scale(@cart.limits)
+  new_places = substitutes.map(item => starting_place(item, scale))
+  if new_places.has(:too_big) { fail :too_big }
+
+  first_id = @items.size
+  var next = Plan { cart: @cart, items: @items + substitutes, places: @places + new_places }
+  next.places[id] = :replaced
+
+  numbers = @totes_in_use()
+  var (draft, unplaced) = next.draft(numbers)
+  unplaced.retain(piece => piece.id >= first_id)
+  home: Size? = place.tote().map(tote => position(numbers, tote))
+  var searcher = Search(effort)
+  if not searcher.add_all(edit draft, unplaced, home) { fail :no_room }
+
+  next.adopt(draft)
+  self = next
+  List<Size>.filled_by(substitutes.size, offset => first_id + offset)
 }
 
 // Tries again to place the items that had no room, and then to empty totes. It only moves items
@@ -135,7 +173,7 @@ fn Plan.draft(self, numbers: [Size]) -> (Layout, List<Piece>) {
     match place {
       :packed(tote) => packed[position(numbers, tote)].push(parcel_of(@items[id], scale))
       :planned(_) | :no_room => loose.push((id, parcel_of(@items[id], scale)))
-      :too_big => {}
+      :too_big | :replaced => {}
     }
   }
 

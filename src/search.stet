@@ -35,6 +35,28 @@ pub fn Search.pack(edit self, edit draft: Layout, pieces: [Piece]) {
   if left_out.is_empty() { @empty_totes(edit draft) }
 }
 
+// Adds all of the pieces, or returns false. Each tries the tote at `home` first, if there is one,
+// and only takes a spare tote as a last resort.
+pub fn Search.add_all(edit self, edit draft: Layout, pieces: [Piece], home: Size?) -> Bool {
+  var rest = List<Piece>()
+  for piece in pieces {
+    if home is some(at) and draft.totes[at].room.fits(piece.parcel) {
+      draft.totes[at].add(piece)
+    } else {
+      rest.push(piece)
+    }
+  }
+
+  for done, piece in rest {
+    is_added = draft.add_to_first_fit(piece)
+      or @squeeze_in(edit draft, [piece], @effort / (rest.size - done))
+      or draft.add_to_spare_tote(piece)
+    if not is_added { return false }
+  }
+
+  true
+}
+
 // Shares out the least loaded tote that has nothing packed among the others, again and again until
 // that fails.
 fn Search.empty_totes(edit self, edit draft: Layout) {

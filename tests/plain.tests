@@ -32,9 +32,10 @@ pub fn expect_sound(plan: Plan) {
     ids.append(plan.contents(tote))
   }
 
-  expect ids.sorted() == List.filled_by(plan.items.size, id => id)
-  for id, place in plan.places {
-    expect (place is :too_big) == not is_within([plan.items[id]], plan.cart.limits)
+  wanted = List.filled_by(plan.items.size, id => id).filter(id => plan.places[id] is not :replaced)
+  expect ids.sorted() == wanted
+  for id in wanted {
+    expect (plan.places[id] is :too_big) == not is_within([plan.items[id]], plan.cart.limits)
   }
 }
 

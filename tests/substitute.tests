@@ -1,0 +1,77 @@
+import totes
+import ./orders { bleach, by_weight, cart_of, weighing }
+
+test "a substitute takes the place of the original, even if an earlier tote has room" {
+  var plan = totes.pack(by_weight([7, 6]), cart_of(2))
+  expect plan.substitute(1, [weighing(2)]) == [2]
+  expect plan.places == [:planned(0), :replaced, :planned(1)]
+}
+
+test "two small packs can stand in for a large one, in different totes" {
+  var plan = totes.pack(by_weight([7, 6, 4]), cart_of(2))
+  expect plan.substitute(2, by_weight([2, 3])) == [3, 4]
+  expect plan.contents(0) == [0, 3] and plan.contents(1) == [1, 4]
+}
+
+test "a planned item moves to make room, before a spare tote is used" {
+  var plan = totes.pack(by_weight([6, 5, 3, 2]), cart_of(each(2, 3)))
+  expect plan.mark_packed(0) == 0
+  expect plan.substitute(2, [weighing(5)]) == [4]
+  expect plan.places == [:packed(0), :planned(1), :replaced, :planned(0), :planned(1)]
+}
+
+test "once that item is packed, the substitute needs the spare tote" {
+  var plan = totes.pack(by_weight([6, 5, 3, 2]), cart_of(3))
+  expect plan.mark_packed(1) == 1 and plan.mark_packed(3) == 1
+  expect plan.substitute(2, [weighing(5)], effort: 10_000) == [4]
+  expect plan.places == [:planned(0), :packed(1), :replaced, :packed(1), :planned(2)]
+}
+
+test "with no spare tote either, it's refused" {
+  var plan = totes.pack(by_weight([6, 5, 3, 2]), cart_of(2))
+  expect plan.mark_packed(1) == 1 and plan.mark_packed(3) == 1
+  expect plan.substitute(2, [weighing(5)], effort: 10_000) fails :no_room
+  expect plan.places == [:planned(0), :packed(1), :planned(0), :packed(1)]
+}
+
+test "a substitute that clashes clears the food out of a tote" {
+  var plan = totes.pack(by_weight([7, 4, 3, 1, 1, 1]), cart_of(2))
+  expect plan.mark_packed(2) == 0
+  expect plan.substitute(0, [bleach(1)]) == [6]
+  expect plan.contents(0) == [1, 2, 3, 4, 5] and plan.contents(1) == [6]
+}
+
+test "an item that was left out can be replaced by a smaller one" {
+  var plan = totes.pack(by_weight([8, each(7, 11)]), cart_of(1))
+  expect plan.substitute(1, [weighing(2)]) == [2]
+  expect plan.left_out() == []
+}
+
+test "dropping an item frees its tote for a later substitute" {
+  var plan = totes.pack(by_weight([10, 8, 2]), cart_of(2))
+  expect plan.substitute(0, []) == []
+  expect plan.totes_in_use() == [1]
+  expect plan.substitute(2, [weighing(3)]) == [3]
+  expect plan.contents(0) == [3]
+}
+
+test "improve gives freed room to what was left out" {
+  var plan = totes.pack(by_weight([8, 7]), cart_of(1))
+  _ = plan.substitute(0, [weighing(3)])
+  expect plan.left_out() == [1]
+  plan.improve()
+  expect plan.contents(0) == [1, 2]
+}
+
+test "each refusal has its reason" {
+  var plan = totes.pack(by_weight([3, 3, 3]), cart_of(1))
+  _ = plan.mark_packed(0)
+  _ = plan.substitute(1, [])
+  expect plan.substitute(each(-1, 3), []) fails :unknown_item
+  expect plan.substitute(0, []) fails :already_packed
+  expect plan.substitute(1, []) fails :already_replaced
+  expect plan.mark_packed(1) fails :already_replaced
+  expect plan.substitute(2, by_weight([1, 11])) fails :too_big
+  expect plan.substitute(2, by_weight([4, 4])) fails :no_room
+  expect plan.places == [:packed(0), :replaced, :planned(0)]
+}
