@@ -36,11 +36,7 @@ pub fn small_cart(count: FewTotes) -> Cart {
 }
 
 // About three of these fill one of the small cart's totes.
-pub fn random_item(edit rng: random.Rng) -> Item {
+pub fn draw(edit rng: random.Rng) -> Drawn {
   size: [Little; 4] = [rng.below(10), rng.below(10), rng.below(10), rng.below(5)]
-  Drawn {
-    size,
-    kind: rng.below(6),
-    avoided: if rng.chance(0.25) { rng.below(6) } else { none },
-  }.item()
+  Drawn { size, kind: rng.below(6), avoided: if rng.chance(0.25) { rng.below(6) } else { none } }
 }

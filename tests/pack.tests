@@ -61,7 +61,7 @@ test "searching never leaves out more, or uses more totes" (drawn: List<Drawn>, 
 // The search doesn't promise the best plan, so these orders are fixed and not generated.
 test "small orders take as few totes as trying every way would" {
   var rng = random.new(each(0..100))
-  items = List.filled_by(9, _ => orders.random_item(edit rng))
+  items = List.filled_by(9, _ => orders.draw(edit rng).item())
   cart = Cart { ..small_cart(0), totes: items.size }
   plan = totes.pack(items, cart, effort: 3_000)
   var one_fewer = List<List<Item>>.filled(plan.totes_in_use().size - 1, [])
