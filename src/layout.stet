@@ -1,14 +1,9 @@
 // The cart as a search sees it: packed words, with no real units.
 
-import arrays
 import ../fit { Parcel, Room }
 
-// Even a piece with no size can be in the way, by clashing with another.
-const least_heft = 0.001
-
-// An item that's free to move. Its heft says how hard it looks to find room for. Its priority
-// starts out the same, and rises whenever it does turn out hard.
-pub data Piece { id: Size, parcel: Parcel, heft: F64, priority: F64 }
+// An item that's free to move. The higher its priority, the harder it is to find room for.
+pub data Piece { id: Size, parcel: Parcel, priority: F64 }
 
 // A piece only gets in through `add`, so a search can't overfill a tote or mix what must stay
 // apart.
@@ -98,21 +93,24 @@ pub fn Layout.totes_by_id(self, id_count: Size) -> List<Size?> {
   found
 }
 
-// Makes a piece of each id and parcel, highest priority first. A piece's heft is its share of a
-// tote in each lane, weighted by how many totes' worth of that lane all of them need.
+// Makes a piece of each id and parcel, highest priority first. A piece's priority is its share of a
+// tote in each lane, weighted by how many totes' worth of that lane they all need. The mean is 1,
+// unless no piece has any size.
 pub fn rank(parcels: [(Size, Parcel)], empty: Room) -> List<Piece> {
-  // The 1 keeps a lane that has no capacity from dividing by zero.
-  capacities = arrays.map(empty.counts(), count => F64(count + 1))
-  var prices = [0.0; 4]
-  for (_, parcel) in parcels {
-    for lane, count in parcel.counts() { prices[lane] += F64(count) / capacities[lane].powi(2) }
+  var prices = [0.0; 4], total = 0.0
+  for lane, capacity in empty.counts() {
+    if capacity == 0 { continue }
+    totes_needed = F64(parcels.sum(((_, parcel)) => parcel.counts()[lane])) / F64(capacity)
+    prices[lane] = totes_needed / F64(capacity)
+    total += totes_needed * totes_needed
   }
 
+  to_mean_of_one = if total > 0.0 { F64(parcels.size) / total } else { 0.0 }
   var pieces = List<Piece>()
   for (id, parcel) in parcels {
-    var heft = least_heft
-    for lane, count in parcel.counts() { heft += F64(count) * prices[lane] }
-    pieces.push(Piece { id, parcel, heft, priority: heft })
+    var price = 0.0
+    for lane, count in parcel.counts() { price += F64(count) * prices[lane] }
+    pieces.push(Piece { id, parcel, priority: price * to_mean_of_one })
   }
 
   pieces.sort_by(piece => -piece.priority)

@@ -8,6 +8,10 @@ import random
 import ../fit { Room }
 import ./layout { Layout, Piece, Tote }
 
+// The most that one swap adds to a piece's priority. It's the same for every piece: if it went by
+// size, a small one would always be the cheapest to push out, and the search could get stuck.
+const max_rise = 1.0
+
 // `effort` is the number of fit tests that are left. A step that has begun may overdraw it.
 pub type Search { effort: Int, rng: random.Rng }
 
@@ -112,7 +116,7 @@ fn Search.swap_in(edit self, edit trial: Layout, piece: Piece, edit waiting: Lis
   }
 
   at = best else return false
-  priority = piece.priority + @rng.float() * piece.heft
+  priority = piece.priority + max_rise * @rng.float()
   trial.totes[at].swap_in(Piece { ..piece, priority }, edit waiting)
   true
 }

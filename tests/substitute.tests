@@ -1,4 +1,4 @@
-import totes
+import totes { Amounts, Item }
 import ./orders { bleach, by_weight, cart_of, weighing }
 
 test "a substitute takes the place of the original, even if an earlier tote has room" {
@@ -74,4 +74,13 @@ test "each refusal has its reason" {
   expect plan.substitute(2, by_weight([1, 11])) fails :too_big
   expect plan.substitute(2, by_weight([4, 4])) fails :no_room
   expect plan.places == [:packed(0), :replaced, :planned(0)]
+}
+
+// The substitute and the large item each find the small one the cheapest to push out.
+test "a small item isn't pushed back and forth forever" {
+  neutral = Item { size: Amounts { weight: 3, bulk: 0 } }
+  var plan = totes.pack([weighing(7), neutral, weighing(1), weighing(1)], cart_of(2))
+  expect plan.mark_packed(1) == 0
+  expect plan.substitute(3, [bleach(7)]) == [4]
+  expect plan.contents(0) == [1, 4] and plan.contents(1) == [0, 2]
 }
