@@ -12,6 +12,9 @@ import ./layout { Layout, Piece, Tote }
 // size, a small one would always be the cheapest to push out, and the search could get stuck.
 const max_rise = 1.0
 
+// Some plans can only be reached by a costly swap, such as one piece for two.
+const random_swap_chance = 0.02
+
 // `effort` is the number of fit tests that are left. A step that has begun may overdraw it.
 pub type Search { effort: Int, rng: random.Rng }
 
@@ -107,18 +110,27 @@ fn Search.squeeze_in(edit self, edit draft: Layout, pieces: [Piece], allowance: 
   true
 }
 
-// Makes the cheapest swap that gets the piece in, and returns whether there was any.
+// Gets the piece in by pushing others out, and returns whether any tote allows that.
 fn Search.swap_in(edit self, edit trial: Layout, piece: Piece, edit waiting: List<Piece>) -> Bool {
-  var best: Size? = none, best_cost = F64.infinity()
-  for at, tote in trial.totes {
-    @effort -= tote.pieces.size
-    if tote.swap_cost(piece.parcel, best_cost) is some(cost) { (best, best_cost) = (at, cost) }
-  }
-
-  at = best else return false
+  at = @choose_tote(trial, piece) else return false
   priority = piece.priority + max_rise * @rng.float()
   trial.totes[at].swap_in(Piece { ..piece, priority }, edit waiting)
   true
+}
+
+// Returns the position of the tote with the cheapest swap, or now and then of a random one.
+fn Search.choose_tote(edit self, trial: Layout, piece: Piece) -> Size? {
+  var best: Size? = none, best_cost = F64.infinity()
+  is_random = @rng.chance(random_swap_chance)
+  for at, tote in trial.totes {
+    @effort -= tote.pieces.size
+    cost =
+      tote.swap_cost(piece.parcel, if is_random { F64.infinity() } else { best_cost }) else continue
+    score = if is_random { @rng.float() } else { cost }
+    if score < best_cost { (best, best_cost) = (at, score) }
+  }
+
+  best
 }
 
 // Whether the totes have enough free space between them. If not, there's no point in searching.

@@ -1,4 +1,4 @@
-import totes { Amounts, Item }
+import totes { Amounts, Cart, Item }
 import ./orders { bleach, by_weight, cart_of, weighing }
 
 test "a substitute takes the place of the original, even if an earlier tote has room" {
@@ -83,4 +83,14 @@ test "a small item isn't pushed back and forth forever" {
   expect plan.mark_packed(1) == 0
   expect plan.substitute(3, [bleach(7)]) == [4]
   expect plan.contents(0) == [1, 4] and plan.contents(1) == [0, 2]
+}
+
+// Swaps of one for one are always cheaper here, and never lead anywhere.
+test "a substitute can take the place of two items" {
+  neutral = [9, 5].map(weight => Item { size: Amounts { weight, bulk: 0 } })
+  cart = Cart { totes: 2, limits: Amounts { weight: 15, bulk: 0 } }
+  var plan = totes.pack(neutral + by_weight([1, 1, 1]), cart)
+  expect plan.mark_packed(1) == 0
+  expect plan.substitute(4, [bleach(9)]) == [5]
+  expect plan.contents(0) == [1, 5] and plan.contents(1) == [0, 2, 3]
 }
