@@ -56,11 +56,28 @@ pub type Plan {
   pub readonly items: List<Item>,
   pub readonly places: List<Place>,
 } where places.size == items.size
+  claim every pub method { keeps_packed(old self, self) }
+
+// Whatever was packed is still the same item, in the same tote.
+spec fn keeps_packed(before: Plan, after: Plan) -> Bool {
+  after.places.size >= before.places.size and every id, place in before.places {
+    if place is :packed(_) {
+      after.places[id] == place and after.items[id] == before.items[id]
+    }
+  }
+}
 
 // Finds a tote for each item, using as few totes as it can. Those that it can't place are in the
 // plan's `left_out`.
 pub fn pack(items: [Item], cart: Cart, effort: Size = default_effort) -> Plan {
   claim result.items == items and result.cart == cart
+  claim every id, place in result.places {
+    if goods.are_within([items[id]], cart.limits) {
+      place is :planned(_) | :no_room
+    } else {
+      place is :too_big
+    }
+  }
 
   scale = Scale(cart.limits)
   var plan = Plan { cart, items, places: items.map(item => starting_place(item, scale)) }
@@ -83,6 +100,7 @@ pub fn Plan.mark_packed(edit self, id: Int) -> Size fails Refusal {
     old @places[id] == :planned(result) and @places[id] == :packed(result)
   }
 
+  claim every other, was in old @places { other == id or @places[other] == was }
   claim if fails { identical(self, old self) }
 
   place = @places.get(id) else fail :unknown_item
@@ -106,6 +124,15 @@ pub fn Plan.substitute(
   substitutes: [Item],
   effort: Size = default_effort,
 ) -> List<Size> fails Refusal {
+  claim if fails { identical(self, old self) }
+  claim if succeeds {
+    @items == old @items + substitutes and @places[id] == :replaced
+  }
+
+  tested claim if succeeds {
+    every new in result { @places[new] is :planned(_) }
+  }
+
   place = @places.get(id) else fail :unknown_item
   if place is :packed(_) { fail :already_packed }
   if place is :replaced { fail :already_replaced }
@@ -135,10 +162,20 @@ pub fn Plan.substitute(
 pub fn Plan.improve(edit self, effort: Size = default_effort) { @adopt(@search(effort)) }
 
 // Returns the ids of the items in a tote.
-pub fn Plan.contents(self, tote: Size) -> List<Size> { @ids_where(place => place.tote() == tote) }
+pub fn Plan.contents(self, tote: Size) -> List<Size> {
+  claim every id, place in @places {
+    result.has(id) == (place == :planned(tote) or place == :packed(tote))
+  }
+
+  @ids_where(place => place.tote() == tote)
+}
 
 // Returns the ids of the items that are wanted but have no tote. `places` says why.
-pub fn Plan.left_out(self) -> List<Size> { @ids_where(place => place is :too_big | :no_room) }
+pub fn Plan.left_out(self) -> List<Size> {
+  claim every id, place in @places { result.has(id) == (place is :too_big | :no_room) }
+
+  @ids_where(place => place is :too_big | :no_room)
+}
 
 // Returns the numbers of the totes that have any items, in order.
 pub fn Plan.totes_in_use(self) -> List<Size> {
@@ -200,9 +237,16 @@ fn parcel_of(item: Item, scale: Scale) -> Parcel {
 
 // Gives each item that's free to move the tote that it has in the draft.
 fn Plan.adopt(edit self, draft: Layout) {
+  claim @items == old @items and @cart == old @cart
+  claim every id, was in old @places {
+    if is_free(was) { is_free(@places[id]) } else { @places[id] == was }
+  }
+
   for id, found in draft.totes_by_id(@places.size) {
-    if @places[id] is :planned(_) | :no_room {
+    if is_free(@places[id]) {
       @places[id] = if found is some(tote) { :planned(tote) } else { :no_room }
     }
   }
 }
+
+fn is_free(place: Place) -> Bool { place is :planned(_) | :no_room }
