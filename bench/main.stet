@@ -1,7 +1,8 @@
-// Times the planner, and counts the totes that its search saves.
+// Times the fit test and the planner, and counts the totes that the search saves.
 
 import random { Rng }
 import totes { Amounts, Cart, Item }
+import totes/fit { Parcel, Room, Scale }
 
 const limits = Amounts { weight: 15_000, bulk: 45_000, chilled: 12_000, fragile: 6_000 }
 
@@ -60,10 +61,59 @@ fn time_packing(name: Str, make: fn(edit Rng) -> Item, size: Size, orders: Size)
   Console.print("  {searched} totes, {first_fit} with no search, and a lower bound of {bound}")
 }
 
+fn count_fits(room: Room, parcels: [Parcel]) -> Int {
+  var count = 0
+  for parcel in parcels { count += Int(room.fits(parcel)) }
+  count
+}
+
+// Tries every parcel in many part-filled totes, so that the answers are hard to predict.
+fn time_fit_test() {
+  scale = Scale(limits)
+  var rng = random.new(1), rooms = List<Room>(), room = scale.empty_room()
+  parcels = List.filled_by(10_000, _ => grocery(edit rng)).filter_map(item => scale.measure(item))
+  for parcel in parcels {
+    room = room.after(parcel) else scale.empty_room()
+    rooms.push(room)
+  }
+
+  start = Clock.monotonic()
+  fitted = rooms.sum(one => count_fits(one, parcels))
+  seconds = (Clock.monotonic() - start).float_seconds()
+  tried = rooms.size * parcels.size
+  Console.print("fit test: {(F64(tried) / seconds / 1e6).to_fixed(0)} million a second")
+  Console.print("  {fitted.with_commas()} of {tried.with_commas()} fitted")
+}
+
+// Shops each order on a cart with no spare tote, and finds every tenth item out of stock.
+fn time_substituting(size: Size, orders: Size) {
+  var rng = random.new(1), calls = 0, refused = 0, spent = 0s
+  for _ in 0..orders {
+    items = List.filled_by(size, _ => grocery(edit rng))
+    var plan = totes.pack(items, Cart { totes: lower_bound(items), limits })
+    for id in 0..size {
+      if id % 10 == 0 {
+        start = Clock.monotonic()
+        _ = plan.substitute(id, [grocery(edit rng)]) catch :no_room { refused += 1 }
+        spent += Clock.monotonic() - start
+        calls += 1
+      } else if plan.places[id] is :planned(_) {
+        _ = plan.mark_packed(id)
+      }
+    }
+  }
+
+  Console.print(
+    "{calls} substitutions in orders of {size}: {spent / calls} each, {refused} refused"
+  )
+}
+
 fn main() {
+  time_fit_test()
   time_packing("groceries", grocery, 60, 200)
   time_packing("groceries", grocery, 300, 100)
   time_packing("bulky items", bulky, 30, 100)
   time_packing("bulky items", bulky, 100, 100)
   time_packing("groceries", grocery, 100_000, 1)
+  time_substituting(60, 200)
 }
