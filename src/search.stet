@@ -94,6 +94,8 @@ fn Search.squeeze_in(edit self, edit draft: Layout, pieces: [Piece], allowance: 
   @effort -= draft.totes.size
   if not has_total_room(draft, pieces) { return false }
 
+  // The copy counts as effort too, or many quick squeezes into a huge order could take minutes.
+  @effort -= draft.totes.sum(tote => Int(tote.pieces.size))
   var trial = copy draft, waiting = copy pieces
   while waiting.find_max_by(piece => piece.priority) is some(hardest) {
     decreases @effort - stop_at

@@ -1,5 +1,5 @@
 import random
-import totes { Cart, Item }
+import totes { Amounts, Cart, Item }
 import ./orders { Drawn, Effort, FewTotes, bleach, by_weight, cart_of, small_cart, weighing }
 import ./plain
 
@@ -66,4 +66,17 @@ test "small orders take as few totes as trying every way would" {
   plan = totes.pack(items, cart, effort: 3_000)
   var one_fewer = List<List<Item>>.filled(plan.totes_in_use().size - 1, [])
   expect plan.left_out() == [] and not plain.can_add(items, edit one_fewer, cart.limits)
+}
+
+test "the largest numbers don't overflow" {
+  most = 1 << 56
+  limits = Amounts { weight: most, bulk: most, chilled: most, fragile: most }
+  plan =
+    totes.pack([Item { size: limits }, weighing(1)], Cart { totes: most, limits }, effort: most)
+  expect plan.places == [:planned(0), :planned(1)]
+}
+
+test "a hopeless search stops when its effort is spent" {
+  plan = totes.pack(List.filled(500, weighing(0)) + [bleach(0)], cart_of(2), effort: 50_000)
+  expect plan.contents(1) == [500] and plan.left_out() == []
 }
