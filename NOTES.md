@@ -2,7 +2,7 @@
 
 ## Open questions
 - Are the totes on one cart all alike? The spec doesn't say. Here they are, and each has some chilled space and some fragile space, which may be zero.
-- When the cart can't hold a whole order, which items matter most? Here none has priority, and whatever is left out is reported.
+- When the cart can't hold a whole order, which items matter most? Here the hardest to fit go on first, so one large item may keep several small ones off. Whatever is left out is reported.
 
 ## Rules that must always hold
 1. No tote holds more than its limit of weight, bulk, chilled space or fragile space.
@@ -11,3 +11,14 @@
 4. Something that's already packed never moves, even to make room for a substitution.
 5. A substitution that's refused changes nothing.
 6. The fit test has no branches, so millions of placements can be tried each second.
+
+## Other rules
+- The same calls always give the same plan.
+- The four limits are independent. A chilled or fragile item that also takes up bulk has to give both.
+- An item that avoids its own kind goes one to a tote.
+- An item that's within the limits always fits an empty tote. If rounding up would put it over, it takes the whole lane.
+- `pack` numbers totes from 0 with no gaps. After that a tote keeps its number, so emptying one may leave a gap, which the next spare tote fills.
+- A substitute tries the original's tote, then the others in use, then moves and swaps, and last a spare tote.
+- An item that was left out can be substituted. One that's packed can't be, and can't be packed twice.
+- An item that has a tote is never left out to make room for another.
+- Room that a substitution frees only goes to left-out items when `improve` is called.

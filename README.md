@@ -1,2 +1,80 @@
 # Will It Fit the Tote
-A package that assigns a grocery order's items to the totes on a shopper's cart.
+A Stet package that assigns a grocery order's items to the totes on a shopper's cart. It keeps each tote within its limits, keeps incompatible goods apart, moves and swaps items to save totes, and fits substitutions in mid-shop without moving anything that's packed.
+
+## Using it
+Add this folder to your project with `stet add DIR grocery/totes`, where DIR is its path.
+
+```stet
+import grocery/totes { Amounts, Cart, Item, Kinds }
+
+const food: Kinds = 1 << 0  // You pick a bit for each kind of goods, up to 32 of them.
+
+fn main() {
+  // Any units will do, if items and totes agree. These are grams and milliliters.
+  limits = Amounts { weight: 12_000, bulk: 30_000, chilled: 6_000, fragile: 4_000 }
+  milk = Item { size: Amounts { weight: 2_100, bulk: 2_300, chilled: 2_300 }, kinds: food }
+  rice = Item { size: Amounts { weight: 2_000, bulk: 2_400 }, kinds: food }
+  bleach = Item { size: Amounts { weight: 1_100, bulk: 1_200 }, avoids: food }
+
+  // An item's id is its position in the order.
+  var plan = totes.pack([milk, rice, bleach], Cart { totes: 4, limits })
+  Console.print("The milk is in tote {plan.mark_packed(0)}")
+
+  // The rice is out of stock, so take two small bags.
+  small_rice = Item { size: Amounts { weight: 1_000, bulk: 1_300 }, kinds: food }
+  _ = plan.substitute(1, [small_rice, small_rice])
+  Console.print("{plan.places}")  // [packed(0), replaced, planned(1), planned(0), planned(0)]
+
+  for id in plan.left_out() { Console.print("No tote for item {id}: {plan.places[id]}") }
+}
+```
+
+| Call | What it does |
+|-|-|
+| `pack(items, cart)` | Makes a plan, in as few totes as it can find. |
+| `plan.mark_packed(id)` | Fixes an item in its planned tote, and returns that tote. |
+| `plan.substitute(id, items)` | Replaces an unpacked item with any number of others, or drops it. It fails unless they all get a tote. Unpacked items may move. |
+| `plan.improve()` | Retries what had no room, and then tries to empty totes. Unpacked items may move. |
+| `plan.places[id]` | Is `:planned(tote)`, `:packed(tote)`, `:too_big`, `:no_room` or `:replaced`. |
+| `plan.contents(tote)`, `plan.left_out()` | List the ids in a tote, or those that have none. |
+| `plan.totes_in_use()` | Lists the totes that have anything in them. |
+
+The search isn't exhaustive, so `:no_room` means that it found none. `pack`, `substitute` and `improve` take an `effort`, which is roughly how many placements they may try. The default is a million, and with 0 they only use room that's already there.
+
+demo/main.stet is a longer example, which `stet build demo/main.stet -o tmp/demo` builds. To write a search of your own, import `grocery/totes/fit`, which is the fit test alone (fit.stet).
+
+## How it works
+A tote's free weight, bulk, chilled space and fragile space are four 15-bit lanes of one word, each under a guard bit. Subtracting an item's word clears the guard of any lane that's too small. A second word has the masks, so the whole test is:
+
+    ((~(space - sizes) & guards) | (bans & marks)) == 0
+
+Limits of up to 32,767 are exact. A larger one is counted in 2s, 5s, 10s or the like, with sizes rounded up and capacities down. That wastes under 0.01% of a tote for each item, so a very tight fit may be refused.
+
+## Speed
+These are from one core of an AMD EPYC, by the program that `stet build bench/main.stet -o tmp/bench` builds.
+
+| Job | Time | Totes on average | With no search | Lower bound |
+|-|-|-|-|-|
+| Pack 60 groceries | 1.6 ms | 5.48 | 5.66 | 5.47 |
+| Pack 300 groceries | 1.1 ms | 21.9 | 23.0 | 21.8 |
+| Pack 100 bulky items | 2.0 ms | 28.6 | 30.0 | 27.0 |
+| Pack 100,000 groceries | 0.3 s | 7,465 | 7,465 | 6,795 |
+| Substitute in an order of 60 | 0.1 ms | | | |
+
+The search tries hundreds of millions of placements a second, and the fit test alone runs about 5 billion times a second in a vectorized loop. The first pass takes time in proportion to items times totes, whatever the effort.
+
+## What's proved and what's tested
+Proved, for every call that returns:
+- The one subtraction gives the same answer as comparing each lane, and the fit test never panics.
+- Whatever the fit test lets into a tote is within all four limits in your own units, despite the rounding, and has no two goods that are incompatible (proved.stet).
+- Every item has exactly one place. Unless it was replaced, it's listed in just one tote or else as left out. `pack` calls an item too big exactly when it's over a limit by itself.
+- No call moves or replaces a packed item, and a call that's refused changes nothing.
+
+Checked at run time: the search passes each item through the fit test as it adds it to a tote, and would panic if it didn't fit.
+
+Only tested, against a plain model in real units:
+- That the search's totes are copied into the plan correctly, and so that a whole plan keeps the limits, keeps goods apart and stays within the cart.
+- That accepted substitutes all get a tote, and that no other item loses its place on the cart.
+- That the search finds room. On small orders it's compared with trying every way.
+
+That the fit test has no branches was checked by reading its x86-64 machine code, and no test guards it.
