@@ -62,6 +62,7 @@ proof fn adds_up(meter: Gauge, lane: lanes.Lane, room: Room, parcel: Parcel, hel
   require meter.covers(lanes.get(parcel.sizes, lane), more)
   claim has_given(meter, lanes.get(lanes.subtract(room.space, parcel.sizes), lane), held + more)
 
+  // This is where the direction of the rounding matters.
   given = meter.capacity - lanes.get(room.space, lane)
   gauge.covers_sum(meter, given, held, lanes.get(parcel.sizes, lane), more)
 }

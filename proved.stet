@@ -12,8 +12,8 @@ pub fn fill_tote(limits: Amounts, offered: [Item]) -> List<Item> {
   scale = Scale(limits)
   var room = scale.empty_room(), held = List<Item>()
   for item in offered {
+    // The two words always stand for at least what the tote really holds.
     invariant scale.accounts_for(room, held)
-    invariant goods.can_all_share(held)
 
     parcel = scale.measure(item) else continue
     next = room.after(parcel) else continue

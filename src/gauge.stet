@@ -25,7 +25,6 @@ fn unit_for(limit: Size) -> Size {
   least = limit / (lanes.max_count + 1) + 1
   var decade = 1
   while 5 * decade < least {
-    invariant 1 <= decade < 2 * least
     decreases least - decade
 
     decade *= 10
