@@ -61,11 +61,11 @@ These are from one core of an AMD EPYC, by the program that `stet build bench/ma
 | Pack 100,000 groceries | 0.3 s | 7,465 | 7,465 | 6,795 |
 | Substitute in an order of 60 | 0.1 ms | | | |
 
-The search tries hundreds of millions of placements a second, and the fit test alone runs about 5 billion times a second in a vectorized loop. The first pass takes time in proportion to items times totes, whatever the effort.
+A search that spends all of the default effort takes about 2 ms, and the fit test alone runs about 5 billion times a second in a vectorized loop. The first pass takes time in proportion to items times totes, whatever the effort.
 
 ## What's proved and what's tested
 Proved, for every call that returns:
-- The one subtraction gives the same answer as comparing each lane, and the fit test never panics.
+- The one subtraction gives the same answer as comparing each lane.
 - Whatever the fit test lets into a tote is within all four limits in your own units, despite the rounding, and has no two goods that are incompatible (proved.stet).
 - Every item has exactly one place. Unless it was replaced, it's listed in just one tote or else as left out. `pack` calls an item too big exactly when it's over a limit by itself.
 - No call moves or replaces a packed item, and a call that's refused changes nothing.
