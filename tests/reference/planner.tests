@@ -1,0 +1,125 @@
+// The planner as it was before it was tuned, with no shortcuts. The real one has to make exactly
+// the same plans, so share no code between the two but the fit test.
+
+import totes { Cart, Item, Place, Refusal, default_effort }
+import totes/fit { Parcel, Scale }
+import ./layout { Layout, Piece, Tote }
+import ./search { Search }
+
+pub data Plan { cart: Cart, items: List<Item>, places: List<Place> }
+
+pub fn pack(items: [Item], cart: Cart, effort: Size = default_effort) -> Plan {
+  scale = Scale(cart.limits)
+  var plan = Plan { cart, items, places: items.map(item => starting_place(item, scale)) }
+  var draft = plan.search(effort)
+
+  // Nothing is packed yet, so the totes can close up the gaps that emptied ones left.
+  for number, edit tote in draft.totes { tote.number = number }
+  plan.adopt(draft)
+  plan
+}
+
+fn starting_place(item: Item, scale: Scale) -> Place {
+  if scale.measure(item) is none { :too_big } else { :no_room }
+}
+
+pub fn Plan.mark_packed(edit self, id: Int) -> Size fails Refusal {
+  place = @places.get(id) else fail :unknown_item
+  tote = match place {
+    :planned(number) => number
+    :packed(_) => fail :already_packed
+    :replaced => fail :already_replaced
+    :too_big | :no_room => fail :left_out
+  }
+
+  @places[id] = :packed(tote)
+  tote
+}
+
+pub fn Plan.substitute(
+  edit self,
+  id: Int,
+  substitutes: [Item],
+  effort: Size = default_effort,
+) -> List<Size> fails Refusal {
+  place = @places.get(id) else fail :unknown_item
+  if place is :packed(_) { fail :already_packed }
+  if place is :replaced { fail :already_replaced }
+
+  scale = Scale(@cart.limits)
+  new_places = substitutes.map(item => starting_place(item, scale))
+  if new_places.has(:too_big) { fail :too_big }
+
+  first_id = @items.size
+  var next = Plan { cart: @cart, items: @items + substitutes, places: @places + new_places }
+  next.places[id] = :replaced
+
+  numbers = @totes_in_use()
+  var (draft, unplaced) = next.draft(numbers)
+  unplaced.retain(piece => piece.id >= first_id)
+  home: Size? = place.tote().map(tote => position(numbers, tote))
+  var searcher = Search(effort)
+  if not searcher.add_all(edit draft, unplaced, home) { fail :no_room }
+
+  next.adopt(draft)
+  self = next
+  List<Size>.filled_by(substitutes.size, offset => first_id + offset)
+}
+
+pub fn Plan.improve(edit self, effort: Size = default_effort) { @adopt(@search(effort)) }
+
+pub fn Plan.totes_in_use(self) -> List<Size> {
+  var numbers = @places.filter_map(place => place.tote())
+  numbers.sort()
+  numbers.dedup()
+  numbers
+}
+
+fn Plan.search(self, effort: Size) -> Layout {
+  var (draft, unplaced) = @draft(@totes_in_use())
+  var searcher = Search(effort)
+  searcher.pack(edit draft, unplaced)
+  draft
+}
+
+fn Plan.draft(self, numbers: [Size]) -> (Layout, List<Piece>) {
+  scale = Scale(@cart.limits)
+  var packed = List<List<Parcel>>.filled(numbers.size, []), loose = List<(Size, Parcel)>()
+  for id, place in @places {
+    match place {
+      :packed(tote) => packed[position(numbers, tote)].push(parcel_of(@items[id], scale))
+      :planned(_) | :no_room => loose.push((id, parcel_of(@items[id], scale)))
+      :too_big | :replaced => {}
+    }
+  }
+
+  var draft = Layout { empty: scale.empty_room(), max_totes: @cart.totes }, unplaced = List<Piece>()
+  for at, number in numbers { draft.totes.push(Tote(number, draft.empty, packed[at])) }
+  for piece in layout.rank(loose, draft.empty) {
+    if @places[piece.id] is :planned(tote) {
+      draft.totes[position(numbers, tote)].add(piece)
+    } else {
+      unplaced.push(piece)
+    }
+  }
+
+  (draft, unplaced)
+}
+
+fn position(numbers: [Size], tote: Size) -> Size {
+  numbers.partition_point(number => number < tote)
+}
+
+fn parcel_of(item: Item, scale: Scale) -> Parcel {
+  scale.measure(item) else panic("an item that's too big wasn't marked as such")
+}
+
+fn Plan.adopt(edit self, draft: Layout) {
+  for id, found in draft.totes_by_id(@places.size) {
+    if is_free(@places[id]) {
+      @places[id] = if found is some(tote) { :planned(tote) } else { :no_room }
+    }
+  }
+}
+
+fn is_free(place: Place) -> Bool { place is :planned(_) | :no_room }
