@@ -21,12 +21,12 @@ pub type Scale { weight: Gauge, bulk: Gauge, chilled: Gauge, fragile: Gauge }
 
 // An item in two words. `marks` has its kinds in the low half, and those it avoids in the high
 // half.
-pub type Parcel { sizes: u64, marks: u64 }
+pub type Parcel { internal readonly sizes: u64, internal readonly marks: u64 }
   claim lanes.is_sizes(@sizes)
 
 // What a tote can still take. `bans` has the marks of its contents with their halves swapped, so
 // that one AND tests for a clash in both directions.
-pub type Room { space: u64, bans: u64 }
+pub type Room { internal readonly space: u64, internal readonly bans: u64 }
   claim lanes.is_space(@space)
 
 pub fn Scale.new(limits: Amounts) -> Scale {

@@ -84,7 +84,7 @@ pub fn pack(items: [Item], cart: Cart, effort: Size = default_effort) -> Plan {
   var draft = plan.search(effort)
 
   // Nothing is packed yet, so the totes can close up the gaps that emptied ones left.
-  for number, edit tote in draft.totes { tote.number = number }
+  draft.renumber()
   plan.adopt(draft)
   plan
 }
@@ -205,20 +205,21 @@ fn Plan.search(self, effort: Size) -> Layout {
 // The numbers have to be in order, and to include every tote that's in use.
 fn Plan.draft(self, numbers: [Size]) -> (Layout, List<Piece>) {
   scale = Scale(@cart.limits)
-  var packed = List<List<Parcel>>.filled(numbers.size, []), loose = List<(Size, Parcel)>()
+  empty = scale.empty_room()
+  var in_use = numbers.map(number => Tote { number, has_packed: false, base: empty })
+  var loose = List<(Size, Parcel)>()
   for id, place in @places {
     match place {
-      :packed(tote) => packed[position(numbers, tote)].push(parcel_of(@items[id], scale))
+      :packed(tote) => in_use[position(numbers, tote)].add_packed(parcel_of(@items[id], scale))
       :planned(_) | :no_room => loose.push((id, parcel_of(@items[id], scale)))
       :too_big | :replaced => {}
     }
   }
 
-  var draft = Layout { empty: scale.empty_room(), max_totes: @cart.totes }, unplaced = List<Piece>()
-  for at, number in numbers { draft.totes.push(Tote(number, draft.empty, packed[at])) }
+  var draft = Layout(empty, @cart.totes, in_use), unplaced = List<Piece>()
   for piece in layout.rank(loose, draft.empty) {
     if @places[piece.id] is :planned(tote) {
-      draft.totes[position(numbers, tote)].add(piece)
+      draft.add(piece, position(numbers, tote))
     } else {
       unplaced.push(piece)
     }

@@ -5,74 +5,81 @@ import ../fit { Parcel, Room }
 // An item that's free to move. The higher its priority, the harder it is to find room for.
 pub data Piece { id: Size, parcel: Parcel, priority: F64 }
 
+// `base` is the room that the packed items leave. They aren't pieces, so a search can't move them.
+pub data Tote { number: Size, has_packed: Bool, base: Room }
+
+pub fn Tote.add_packed(edit self, parcel: Parcel) {
+  @base = @base.after(parcel) else panic("a packed item doesn't fit its tote")
+  @has_packed = true
+}
+
+// A piece, and the position of its tote.
+pub data Placed { piece: Piece, at: Size }
+
 // A piece only gets in through `add`, so a search can't overfill a tote or mix what must stay
 // apart.
-pub type Tote {
-  pub number: Size,
-  pub readonly has_packed: Bool,
-  base: Room,  // What the packed items leave. They aren't pieces, so a search can't move them.
-  pub readonly room: Room,
-  pub readonly pieces: List<Piece> = [],  // The highest priority comes first.
+pub type Layout {
+  pub readonly empty: Room,
+  max_totes: Size,
+  pub readonly totes: List<Tote>,          // Just those in use, in order of their numbers.
+  pub readonly rooms: List<Room>,          // What's left in each of them.
+  pub readonly placed: List<Placed> = [],  // In the order added, which breaks ties of priority.
 }
 
-pub fn Tote.new(number: Size, empty: Room, packed: [Parcel]) -> Tote {
-  var base = empty
-  for parcel in packed {
-    base = base.after(parcel) else panic("a packed item doesn't fit its tote")
+pub fn Layout.new(empty: Room, max_totes: Size, take totes: List<Tote>) -> Layout {
+  rooms = totes.map(tote => tote.base)
+  Layout { empty, max_totes, totes, rooms }
+}
+
+pub fn Layout.add(edit self, piece: Piece, at: Size) {
+  @rooms[at] = @rooms[at].after(piece.parcel) else panic("a piece doesn't fit its tote")
+  @placed.push(Placed { piece, at })
+}
+
+// Takes every piece out, and returns them.
+pub fn Layout.take_all(edit self) -> List<Placed> {
+  for at, tote in @totes { @rooms[at] = tote.base }
+  replace(edit @placed, [])
+}
+
+// Returns a layout without one of the totes, and that tote's pieces, highest priority first.
+pub fn Layout.without_tote(self, gone: Size) -> (Layout, List<Piece>) {
+  var fewer = Layout(@empty, @max_totes, @totes[..gone] + @totes[gone + 1..]), out = List<Piece>()
+  fewer.placed.reserve(@placed.size)
+  for Placed { piece, at } in @placed {
+    if at == gone { out.push(piece) } else { fewer.add(piece, at - Int(at > gone)) }
   }
 
-  Tote { number, has_packed: not packed.is_empty(), base, room: base }
+  out.sort_by(piece => -piece.priority)
+  (fewer, out)
 }
-
-pub fn Tote.add(edit self, piece: Piece) {
-  @room = @room.after(piece.parcel) else panic("a piece was added to a tote that it doesn't fit")
-  @pieces.insert(@pieces.partition_point(held => held.priority >= piece.priority), piece)
-}
-
-// Adds the piece first and then as many of the others as still fit, and pushes the rest to `out`.
-pub fn Tote.swap_in(edit self, piece: Piece, edit out: List<Piece>) {
-  others = replace(edit @pieces, [])
-  @pieces.reserve(others.size + 1)
-  @room = @base
-  @add(piece)
-  for other in others {
-    if @room.fits(other.parcel) { @add(other) } else { out.push(other) }
-  }
-}
-
-// Returns the total priority of what `swap_in` would push out, if that's under `to_beat`. This is
-// the search's hot loop.
-pub fn Tote.swap_cost(self, parcel: Parcel, to_beat: F64) -> F64? {
-  var room = try @base.after(parcel), cost = 0.0
-  for other in @pieces {
-    if room.after(other.parcel) is some(rest) {
-      room = rest
-    } else {
-      cost += other.priority
-      if cost >= to_beat { return none }
-    }
-  }
-
-  cost
-}
-
-// `totes` has just the totes that are in use, in order of their numbers.
-pub data Layout { empty: Room, max_totes: Size, totes: List<Tote> = [] }
 
 // Puts the piece in the first tote that it fits as things stand, and returns whether there was one.
 pub fn Layout.add_to_first_fit(edit self, piece: Piece) -> Bool {
-  edit tote = @totes.first_where(each => each.room.fits(piece.parcel)) else return false
-  tote.add(piece)
+  at = @rooms.find_where(room => room.fits(piece.parcel)) else return false
+  @add(piece, at)
   true
 }
 
+pub fn Layout.has_spare_tote(self) -> Bool { @totes.size < @max_totes }
+
 // Puts the piece in a tote of its own, and returns whether the cart had one to spare.
 pub fn Layout.add_to_spare_tote(edit self, piece: Piece) -> Bool {
-  if @totes.size >= @max_totes { return false }
+  if not @has_spare_tote() { return false }
   number = @lowest_spare_number()
-  @totes.insert(number, Tote(number, @empty, []))
-  @totes[number].add(piece)
+  if number < @totes.size {
+    for edit later in @placed { later.at += Int(later.at >= number) }
+  }
+
+  @totes.insert(number, Tote { number, has_packed: false, base: @empty })
+  @rooms.insert(number, @empty)
+  @add(piece, number)
   true
+}
+
+// Numbers the totes from 0 with no gaps.
+pub fn Layout.renumber(edit self) {
+  for number, edit tote in @totes { tote.number = number }
 }
 
 fn Layout.lowest_spare_number(self) -> Size {
@@ -86,10 +93,7 @@ fn Layout.lowest_spare_number(self) -> Size {
 // Returns the tote that each id's piece is in, if any.
 pub fn Layout.totes_by_id(self, id_count: Size) -> List<Size?> {
   var found = List<Size?>.filled(id_count, none)
-  for tote in @totes {
-    for piece in tote.pieces { found[piece.id] = tote.number }
-  }
-
+  for Placed { piece, at } in @placed { found[piece.id] = @totes[at].number }
   found
 }
 

@@ -1,19 +1,9 @@
 // Moves and swaps pieces between totes, to fit more in or to empty one.
-//
-// A piece that fits nowhere is swapped into the tote where it pushes out the least, and what it
-// pushes out looks for room in turn. A piece's priority rises each time it has to do that, so the
-// awkward ones come to stay put, and the search doesn't go round in circles.
 
 import random
 import ../fit { Room }
-import ./layout { Layout, Piece, Tote }
-
-// The most that one swap adds to a piece's priority. It's the same for every piece: if it went by
-// size, a small one would always be the cheapest to push out, and the search could get stuck.
-const max_rise = 1.0
-
-// Some plans can only be reached by a costly swap, such as one piece for two.
-const random_swap_chance = 0.02
+import ./layout { Layout, Piece }
+import ./trial { Trial }
 
 // `effort` is the number of fit tests that are left. A step that has begun may overdraw it.
 pub type Search { effort: Int, rng: random.Rng }
@@ -47,8 +37,8 @@ pub fn Search.pack(edit self, edit draft: Layout, pieces: [Piece]) {
 pub fn Search.add_all(edit self, edit draft: Layout, pieces: [Piece], home: Size?) -> Bool {
   var rest = List<Piece>()
   for piece in pieces {
-    if home is some(at) and draft.totes[at].room.fits(piece.parcel) {
-      draft.totes[at].add(piece)
+    if home is some(at) and draft.rooms[at].fits(piece.parcel) {
+      draft.add(piece, at)
     } else {
       rest.push(piece)
     }
@@ -68,20 +58,29 @@ pub fn Search.add_all(edit self, edit draft: Layout, pieces: [Piece], home: Size
 // that fails.
 fn Search.empty_totes(edit self, edit draft: Layout) {
   for _ in 0..draft.totes.size {
-    at = draft.totes.find_min_by(tote => (tote.has_packed, load(tote, draft.empty))) else return
-    if draft.totes[at].has_packed { return }
-    var fewer = copy draft
-    emptied = fewer.totes.remove(at)
-    if not @squeeze_in(edit fewer, emptied.pieces, @effort) { return }
+    var (fewer, pieces) = draft.without_tote(least_loaded(draft) else return)
+    if not @squeeze_in(edit fewer, pieces, @effort) { return }
     draft = fewer
   }
 }
 
+// Returns the position of the least loaded tote that has nothing packed.
+fn least_loaded(draft: Layout) -> Size? {
+  var best: Size? = none, least = F64.infinity()
+  for at, tote in draft.totes {
+    if tote.has_packed { continue }
+    used = load(draft.rooms[at], draft.empty)
+    if used < least { (best, least) = (at, used) }
+  }
+
+  best
+}
+
 // The shares of its lanes that a tote has used, added up.
-fn load(tote: Tote, empty: Room) -> F64 {
+fn load(room: Room, empty: Room) -> F64 {
   var total = 0.0
   for lane, capacity in empty.counts() {
-    if capacity > 0 { total += 1.0 - F64(tote.room.counts()[lane]) / F64(capacity) }
+    if capacity > 0 { total += 1.0 - F64(room.counts()[lane]) / F64(capacity) }
   }
 
   total
@@ -95,50 +94,17 @@ fn Search.squeeze_in(edit self, edit draft: Layout, pieces: [Piece], allowance: 
   if not has_total_room(draft, pieces) { return false }
 
   // The copy counts as effort too, or many quick squeezes into a huge order could take minutes.
-  @effort -= draft.totes.sum(tote => Int(tote.pieces.size))
-  var trial = copy draft, waiting = copy pieces
-  while waiting.find_max_by(piece => piece.priority) is some(hardest) {
-    decreases @effort - stop_at
-
-    @effort -= waiting.size + trial.totes.size
-    if @effort <= stop_at { return false }
-    piece = waiting.swap_remove(hardest)
-    if not (trial.add_to_first_fit(piece) or @swap_in(edit trial, piece, edit waiting)) {
-      return false
-    }
-  }
-
-  draft = trial
+  @effort -= draft.placed.size
+  var attempt = Trial(draft, pieces)
+  if attempt.run(edit @rng, edit @effort, stop_at) is not :placed { return false }
+  attempt.copy_to(edit draft, pieces)
   true
-}
-
-// Gets the piece in by pushing others out, and returns whether any tote allows that.
-fn Search.swap_in(edit self, edit trial: Layout, piece: Piece, edit waiting: List<Piece>) -> Bool {
-  at = @choose_tote(trial, piece) else return false
-  priority = piece.priority + max_rise * @rng.float()
-  trial.totes[at].swap_in(Piece { ..piece, priority }, edit waiting)
-  true
-}
-
-// Returns the position of the tote with the cheapest swap, or now and then of a random one.
-fn Search.choose_tote(edit self, trial: Layout, piece: Piece) -> Size? {
-  var best: Size? = none, best_cost = F64.infinity()
-  is_random = @rng.chance(random_swap_chance)
-  for at, tote in trial.totes {
-    @effort -= tote.pieces.size
-    cost =
-      tote.swap_cost(piece.parcel, if is_random { F64.infinity() } else { best_cost }) else continue
-    score = if is_random { @rng.float() } else { cost }
-    if score < best_cost { (best, best_cost) = (at, score) }
-  }
-
-  best
 }
 
 // Whether the totes have enough free space between them. If not, there's no point in searching.
 fn has_total_room(draft: Layout, pieces: [Piece]) -> Bool {
   [0, 1, 2, 3].all(lane => {
     needed = pieces.sum(piece => piece.parcel.counts()[lane])
-    needed <= draft.totes.sum(tote => tote.room.counts()[lane])
+    needed <= draft.rooms.sum(room => room.counts()[lane])
   })
 }
