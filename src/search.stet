@@ -1,15 +1,25 @@
 // Moves and swaps pieces between totes, to fit more in or to empty one.
+//
+// A squeeze that can't succeed would spend all of its effort finding that out, so it's skipped once
+// that has been shown. But it would also use up effort and random numbers, which changes what the
+// next one does. So it's only skipped if no later squeeze can succeed, and skipping never changes a
+// plan.
 
 import random
-import ../fit { Room }
+import ../fit { Parcel, Room }
+import ./bound
 import ./layout { Layout, Piece }
 import ./trial { Trial }
 
 // `effort` is the number of fit tests that are left. A step that has begun may overdraw it.
-pub type Search { effort: Int, rng: random.Rng }
+// `doubt` is a separate budget for showing that squeezes are hopeless.
+pub type Search { effort: Int, doubt: Int, rng: random.Rng }
+
+// `:hopeless` means that the squeezes which were to follow would fail too.
+type Outcome = placed | failed | hopeless
 
 // The seed is fixed, so that the same calls always give the same plan.
-pub fn Search.new(effort: Size) -> Search { Search { effort, rng: random.new(0) } }
+pub fn Search.new(effort: Size) -> Search { Search { effort, doubt: effort, rng: random.new(0) } }
 
 // Adds as many of the pieces as it can, which come highest priority first. If they all go in, it
 // goes on to empty totes.
@@ -23,8 +33,15 @@ pub fn Search.pack(edit self, edit draft: Layout, pieces: [Piece]) {
 
   // The easiest go first, and one that turns out to be hopeless leaves some effort for the rest.
   var left_out = List<Piece>()
-  for piece in reverse stranded {
-    if not @squeeze_in(edit draft, [piece], @effort / 2) { left_out.push(piece) }
+  var is_hopeless = false
+  for at, piece in reverse stranded {
+    if not is_hopeless {
+      outcome = @squeeze_in(edit draft, [piece], @effort / 2, stranded[..at])
+      if outcome is :placed { continue }
+      is_hopeless = outcome is :hopeless
+    }
+
+    left_out.push(piece)
   }
 
   // A later squeeze may have opened a gap for a piece that had been given up on.
@@ -45,10 +62,13 @@ pub fn Search.add_all(edit self, edit draft: Layout, pieces: [Piece], home: Size
   }
 
   for done, piece in rest {
-    is_added = draft.add_to_first_fit(piece)
-      or @squeeze_in(edit draft, [piece], @effort / (rest.size - done))
-      or draft.add_to_spare_tote(piece)
-    if not is_added { return false }
+    if draft.add_to_first_fit(piece) { continue }
+    remaining = rest.size - done
+
+    // If this one takes a spare tote, the next squeeze has a different layout.
+    later: [Piece]? = if remaining > 1 and draft.has_spare_tote() { none } else { [] }
+    outcome = @squeeze_in(edit draft, [piece], @effort / remaining, later)
+    if outcome is not :placed and not draft.add_to_spare_tote(piece) { return false }
   }
 
   true
@@ -59,7 +79,7 @@ pub fn Search.add_all(edit self, edit draft: Layout, pieces: [Piece], home: Size
 fn Search.empty_totes(edit self, edit draft: Layout) {
   for _ in 0..draft.totes.size {
     var (fewer, pieces) = draft.without_tote(least_loaded(draft) else return)
-    if not @squeeze_in(edit fewer, pieces, @effort) { return }
+    if @squeeze_in(edit fewer, pieces, @effort, []) is not :placed { return }
     draft = fewer
   }
 }
@@ -86,19 +106,44 @@ fn load(room: Room, empty: Room) -> F64 {
   total
 }
 
-// Gets all of the pieces into the draft's totes, or else returns false and leaves it as it was.
-fn Search.squeeze_in(edit self, edit draft: Layout, pieces: [Piece], allowance: Int) -> Bool {
-  if allowance <= 0 { return false }
+// Gets all of the pieces into the draft's totes, or else leaves it as it was. `later` has the
+// pieces that would then each be squeezed into this same draft, or is none if another draft would
+// be next.
+fn Search.squeeze_in(
+  edit self,
+  edit draft: Layout,
+  pieces: [Piece],
+  allowance: Int,
+  later: [Piece]?,
+) -> Outcome {
+  if allowance <= 0 { return :failed }
   stop_at = @effort - allowance
   @effort -= draft.totes.size
-  if not has_total_room(draft, pieces) { return false }
+  if not has_total_room(draft, pieces) { return :failed }
+  if later is some(others) and @is_hopeless(draft, pieces, others) { return :hopeless }
 
   // The copy counts as effort too, or many quick squeezes into a huge order could take minutes.
   @effort -= draft.placed.size
   var attempt = Trial(draft, pieces)
-  if attempt.run(edit @rng, edit @effort, stop_at) is not :placed { return false }
+  if attempt.run(edit @rng, edit @effort, stop_at) is not :placed { return :failed }
   attempt.copy_to(edit draft, pieces)
-  true
+  :placed
+}
+
+// Whether it's certain that the draft can't take the pieces, nor any one of the others.
+fn Search.is_hopeless(edit self, draft: Layout, pieces: [Piece], others: [Piece]) -> Bool {
+  @rules_out(draft, pieces) and others.all(other => @rules_out(draft, [other]))
+}
+
+fn Search.rules_out(edit self, draft: Layout, pieces: [Piece]) -> Bool {
+  @doubt -= draft.totes.size + draft.placed.size
+  if @doubt <= 0 { return false }
+  if not has_total_room(draft, pieces) { return true }
+  var parcels = List<Parcel>()
+  parcels.reserve(draft.placed.size + pieces.size)
+  for placed in draft.placed { parcels.push(placed.piece.parcel) }
+  for piece in pieces { parcels.push(piece.parcel) }
+  bound.rules_out(draft.totes.map(tote => tote.base), parcels, edit @doubt)
 }
 
 // Whether the totes have enough free space between them. If not, there's no point in searching.
