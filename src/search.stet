@@ -8,8 +8,15 @@
 import random
 import ../fit { Parcel, Room }
 import ./bound
+import ./exhaust
 import ./layout { Layout, Piece }
 import ./trial { Trial }
+
+// Most squeezes that succeed take less effort than this, so it comes before the costlier check.
+const first_try = 8_000
+
+// That check may take this fraction of the effort that it could save.
+const check_divisor = 32
 
 // `effort` is the number of fit tests that are left. A step that has begun may overdraw it.
 // `doubt` is a separate budget for showing that squeezes are hopeless.
@@ -120,30 +127,52 @@ fn Search.squeeze_in(
   stop_at = @effort - allowance
   @effort -= draft.totes.size
   if not has_total_room(draft, pieces) { return :failed }
-  if later is some(others) and @is_hopeless(draft, pieces, others) { return :hopeless }
+  if @is_hopeless(draft, pieces, later, 0) { return :hopeless }
 
   // The copy counts as effort too, or many quick squeezes into a huge order could take minutes.
   @effort -= draft.placed.size
   var attempt = Trial(draft, pieces)
-  if attempt.run(edit @rng, edit @effort, stop_at) is not :placed { return :failed }
+  var ending = attempt.run(edit @rng, edit @effort, stop_at, @effort - first_try)
+  if ending is :paused {
+    if @is_hopeless(draft, pieces, later, allowance / check_divisor) { return :hopeless }
+    ending = attempt.run(edit @rng, edit @effort, stop_at, Int.min_value())
+  }
+
+  if ending is not :placed { return :failed }
   attempt.copy_to(edit draft, pieces)
   :placed
 }
 
-// Whether it's certain that the draft can't take the pieces, nor any one of the others.
-fn Search.is_hopeless(edit self, draft: Layout, pieces: [Piece], others: [Piece]) -> Bool {
-  @rules_out(draft, pieces) and others.all(other => @rules_out(draft, [other]))
+// Whether it's certain that the draft can't take the pieces, nor any one of the later ones. Where
+// their totals don't show that, it spends up to `exhaust_limit` on trying every way.
+fn Search.is_hopeless(
+  edit self,
+  draft: Layout,
+  pieces: [Piece],
+  later: [Piece]?,
+  exhaust_limit: Int,
+) -> Bool {
+  others = later else return false
+  @rules_out(draft, pieces, exhaust_limit)
+    and others.all(other => @rules_out(draft, [other], exhaust_limit))
 }
 
-fn Search.rules_out(edit self, draft: Layout, pieces: [Piece]) -> Bool {
+fn Search.rules_out(edit self, draft: Layout, pieces: [Piece], exhaust_limit: Int) -> Bool {
   @doubt -= draft.totes.size + draft.placed.size
   if @doubt <= 0 { return false }
-  if not has_total_room(draft, pieces) { return true }
   var parcels = List<Parcel>()
   parcels.reserve(draft.placed.size + pieces.size)
   for placed in draft.placed { parcels.push(placed.piece.parcel) }
   for piece in pieces { parcels.push(piece.parcel) }
-  bound.rules_out(draft.totes.map(tote => tote.base), parcels, edit @doubt)
+  rooms = draft.totes.map(tote => tote.base)
+  if bound.rules_out(rooms, parcels, edit @doubt) { return true }
+
+  var budget = min(@doubt, exhaust_limit)
+  if budget <= 0 { return false }
+  @doubt -= budget
+  is_ruled_out = exhaust.rules_out(rooms, parcels, edit budget)
+  @doubt += max(budget, 0)
+  is_ruled_out
 }
 
 // Whether the totes have enough free space between them. If not, there's no point in searching.

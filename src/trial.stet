@@ -18,8 +18,7 @@ const random_swap_chance = 0.02
 // `piece_count` includes those that are waiting.
 pub type Trial { racks: List<Rack>, tote_count: Size, piece_count: Size, waiting: List<Entry> }
 
-// `:stuck` means that the packed items keep some piece out of every tote.
-pub type Ending = placed | stuck | out_of_effort
+pub type Ending = placed | failed | paused
 
 // One tote's position, and its entries in a rack's prices.
 data Choice { at: Size, cost: F64, row: Int }
@@ -54,11 +53,20 @@ pub fn Trial.copy_to(self, edit draft: Layout, pieces: [Piece]) {
 }
 
 // Places the waiting pieces, hardest first, until the effort is down to `stop_at`. Each step costs
-// 1 for every tote and waiting piece, and a swap costs 1 more for every other piece.
-pub simd fn Trial.run(edit self, edit rng: Rng, edit effort: Int, stop_at: Int) -> Ending {
+// 1 for every tote and waiting piece, and a swap costs 1 more for every other piece. Once the
+// effort is down to `pause_at`, it returns between two steps, and another call carries on from
+// there.
+pub simd fn Trial.run(
+  edit self,
+  edit rng: Rng,
+  edit effort: Int,
+  stop_at: Int,
+  pause_at: Int,
+) -> Ending {
   while @waiting.find_max_by(piece => piece.priority) is some(hardest) {
     decreases effort - stop_at
 
+    if effort <= pause_at { return :paused }
     var piece = @waiting.swap_remove(hardest), next_hardest = -1.0
     for other in @waiting { next_hardest = max(next_hardest, other.priority) }
 
@@ -68,7 +76,7 @@ pub simd fn Trial.run(edit self, edit rng: Rng, edit effort: Int, stop_at: Int) 
       decreases effort - stop_at
 
       effort -= @waiting.size + 1 + @tote_count
-      if effort <= stop_at { return :out_of_effort }
+      if effort <= stop_at { return :failed }
       var choice = @cheapest(piece)
       if choice.cost == rack.fits_as_is {
         @racks[choice.at / width].add(choice.at % width, piece)
@@ -77,7 +85,7 @@ pub simd fn Trial.run(edit self, edit rng: Rng, edit effort: Int, stop_at: Int) 
 
       effort -= @piece_count - @waiting.size - 1
       is_random = rng.chance(random_swap_chance)
-      if choice.cost == F64.infinity() { return :stuck }
+      if choice.cost == F64.infinity() { return :failed }
       if is_random {
         choice = Choice { ..choice, at: @random_tote(piece, edit rng), row: -1 }
       }
@@ -90,7 +98,7 @@ pub simd fn Trial.run(edit self, edit rng: Rng, edit effort: Int, stop_at: Int) 
       }
 
       piece = chosen.exchange(choice.at % width, choice.row, piece)
-      if piece.priority <= next_hardest {
+      if piece.priority <= next_hardest or effort <= pause_at {
         @waiting.push(piece)
         break
       }

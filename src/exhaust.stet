@@ -1,0 +1,186 @@
+// Shows that parcels can't all fit, by trying every way that could work.
+//
+// It fills one tote at a time, smallest first, and turns back once the full ones have wasted more
+// room than there was to spare. That's quick when there's little to spare, which is just when a
+// search fails.
+
+import ../fit { Parcel, Room }
+import ./lanes { Count, Lane }
+
+// A set of parcels is one word, so only this many of the largest are tried. If they can't fit, nor
+// can all of them.
+const max_parcels = 64
+
+// It's often the largest few that can't fit, which is much quicker to show without the rest.
+const few_parcels = 12
+
+// This bounds the recursion. It never changes a plan.
+const max_totes = 64
+
+// A step takes about as long as this many fit tests.
+const step_cost = 16
+
+// The parcels come largest first, and `counts` has their sizes in the tightest lane.
+// `fit_later` has, for each room, the parcels that fit any room after it.
+type Puzzle {
+  lane: Lane,
+  rooms: List<Room>,
+  parcels: List<Parcel>,
+  sizes: [[u64; 8]; max_parcels / 8] = [[0; 8]; max_parcels / 8],
+  marks: [[u64; 8]; max_parcels / 8] = [[0; 8]; max_parcels / 8],
+  counts: [Count; max_parcels] = [0; max_parcels],
+  fit_later: [u64; max_totes] = [0; max_totes],
+}
+
+// `budget` limits the work, and the answer is false if it runs out.
+pub fn rules_out(take rooms: List<Room>, take parcels: List<Parcel>, edit budget: Int) -> Bool {
+  loop {
+    decreases budget
+
+    before = rooms.size + parcels.size
+    budget -= 1 + rooms.size * parcels.size
+    if budget <= 0 { return false }
+    if not place_forced(edit rooms, edit parcels) { return true }
+    fill_uncontested(edit rooms, edit parcels)
+    if rooms.size + parcels.size == before { break }
+  }
+
+  if parcels.is_empty() or rooms.size > max_totes { return false }
+  puzzle = Puzzle(rooms, parcels)
+  [few_parcels, max_parcels].any(count => not puzzle.can_fit_largest(count, edit budget))
+}
+
+// Places each parcel that has only one choice, where rooms that are alike count as one. Returns
+// false if a parcel has none.
+fn place_forced(edit rooms: [Room], edit parcels: List<Parcel>) -> Bool {
+  for index in reverse 0..parcels.size {
+    parcel = parcels[index]
+    at = rooms.find_where(room => room.fits(parcel)) else return false
+    if rooms[at + 1..].any(room => room.fits(parcel) and room != rooms[at]) { continue }
+    rooms[at] = rooms[at].after(parcel) else panic("it has just been found to fit")
+    _ = parcels.swap_remove(index)
+  }
+
+  true
+}
+
+// Removes each room that can take all the parcels that fit it at once, along with those parcels.
+fn fill_uncontested(edit rooms: List<Room>, edit parcels: List<Parcel>) {
+  for at in reverse 0..rooms.size {
+    if takes_all(rooms[at], parcels) {
+      room = rooms.swap_remove(at)
+      parcels.retain(parcel => not room.fits(parcel))
+    }
+  }
+}
+
+fn takes_all(room: Room, parcels: [Parcel]) -> Bool {
+  var left = room
+  for parcel in parcels {
+    if room.fits(parcel) { left = left.after(parcel) else return false }
+  }
+
+  true
+}
+
+fn Puzzle.new(take rooms: List<Room>, take parcels: List<Parcel>) -> Puzzle {
+  lane = tightest_lane(rooms, parcels)
+  rooms.sort_by(room => lanes.get(room.space, lane))
+  parcels.sort_by(parcel => -lanes.get(parcel.sizes, lane))
+  parcels.truncate(max_parcels)
+  var puzzle = Puzzle { lane, rooms, parcels }
+  for at, parcel in puzzle.parcels {
+    puzzle.sizes[at / 8][at % 8] = parcel.sizes
+    puzzle.marks[at / 8][at % 8] = parcel.marks
+    puzzle.counts[at] = lanes.get(parcel.sizes, lane)
+  }
+
+  for at in reverse 1..puzzle.rooms.size {
+    puzzle.fit_later[at - 1] = puzzle.fit_later[at] | puzzle.fitting(puzzle.rooms[at])
+  }
+
+  puzzle
+}
+
+fn tightest_lane(rooms: [Room], parcels: [Parcel]) -> Lane {
+  var tightest: Lane = 0, most = 0.0
+  for lane in 0..4 {
+    needed = parcels.sum(parcel => lanes.get(parcel.sizes, lane))
+    share = F64(needed) / F64(1 + rooms.sum(room => lanes.get(room.space, lane)))
+    if share > most { (tightest, most) = (lane, share) }
+  }
+
+  tightest
+}
+
+// Returns the set of parcels that fit the room. The bits past the last parcel mean nothing.
+inline fn Puzzle.fitting(self, room: Room) -> u64 {
+  var found: u64 = 0
+  for row in 0..@parcels.size.ceil_div(8) {
+    var bits: u8 = 0
+    for k in 0..8 {
+      misfit = lanes.shortfall(room.space, @sizes[row][k]) | (room.bans & @marks[row][k])
+      bits |= if misfit == 0 { u8(1) << k } else { 0 }
+    }
+
+    found |= u64(bits) << (8 * row)
+  }
+
+  found
+}
+
+inline fn Puzzle.total(self, parcels: u64) -> Int {
+  var total = 0
+  for k in 0..max_parcels {
+    total += if ((parcels >> k) & 1) == 1 { @counts[k] } else { 0 }
+  }
+
+  total
+}
+
+fn Puzzle.can_fit_largest(self, count: Size, edit budget: Int) -> Bool {
+  largest = u64.max_value() >> (max_parcels - min(count, @parcels.size))
+  spare = @rooms.sum(room => lanes.get(room.space, @lane)) - @total(largest)
+  spare >= 0 and @can_fill(0, @rooms[0], largest, largest, spare, edit budget)
+}
+
+// Whether the `unplaced` parcels can go in the tote at `at`, which has `room` left, and those after
+// it, or else the budget has run out. That tote only tries those that are `offered`, and the totes
+// may waste up to `spare` between them.
+simd fn Puzzle.can_fill(
+  self,
+  at: Size,
+  room: Room,
+  unplaced: u64,
+  offered: u64,
+  spare: Int,
+  edit budget: Int,
+) -> Bool {
+  budget -= step_cost
+  if unplaced == 0 or budget <= 0 { return true }
+  fitting = @fitting(room) & unplaced
+  var choices = offered & fitting
+  if (unplaced & ~choices & ~@fit_later[at]) != 0 { return false }
+
+  // It's never better to leave out a parcel that fits, so only a full tote leads to the next.
+  free = lanes.get(room.space, @lane)
+  if fitting == 0 {
+    return free <= spare
+      and @can_fill(at + 1, @rooms[at + 1], unplaced, unplaced, spare - free, edit budget)
+  }
+
+  var least_waste = free - @total(choices)
+  while choices != 0 and least_waste <= spare {
+    decreases choices
+
+    index = choices.trailing_zeros()
+    chosen = u64(1) << index
+    choices &= choices - 1
+    rest = room.after(@parcels[index]) else panic("it has just been found to fit")
+    if @can_fill(at, rest, unplaced & ~chosen, choices, spare, edit budget) { return true }
+    if (chosen & @fit_later[at]) == 0 { return false }
+    least_waste += @counts[index]
+  }
+
+  false
+}
