@@ -146,13 +146,17 @@ pub fn Plan.substitute(
   next.places[id] = :replaced
 
   numbers = @totes_in_use()
-  var (draft, unplaced) = next.draft(numbers)
-  unplaced.retain(piece => piece.id >= first_id)
   home: Size? = place.tote().map(tote => position(numbers, tote))
-  var searcher = Search(effort)
-  if not searcher.add_all(edit draft, unplaced, home) { fail :no_room }
+  if substitutes is [only] and next.tote_with_room(only, numbers, home) is some(tote) {
+    next.places[first_id] = :planned(tote)
+  } else {
+    var (draft, unplaced) = next.draft(numbers)
+    unplaced.retain(piece => piece.id >= first_id)
+    var searcher = Search(effort)
+    if not searcher.add_all(edit draft, unplaced, home) { fail :no_room }
+    next.adopt(draft)
+  }
 
-  next.adopt(draft)
   self = next
   List<Size>.filled_by(substitutes.size, offset => first_id + offset)
 }
@@ -179,9 +183,22 @@ pub fn Plan.left_out(self) -> List<Size> {
 
 // Returns the numbers of the totes that have any items, in order.
 pub fn Plan.totes_in_use(self) -> List<Size> {
-  var numbers = @places.filter_map(place => place.tote())
-  numbers.sort()
-  numbers.dedup()
+  // The first 64 totes each have a bit, so that a usual cart needs no sorting.
+  var first: u64 = 0, rest = List<Size>()
+  for place in @places {
+    tote = place.tote() else continue
+    if tote < 64 { first |= 1 << tote } else { rest.push(tote) }
+  }
+
+  var numbers = List<Size>()
+  numbers.reserve(first.count_ones())
+  for tote in 0..first.bit_width() {
+    if ((first >> tote) & 1) == 1 { numbers.push(tote) }
+  }
+
+  rest.sort()
+  rest.dedup()
+  numbers.append(rest)
   numbers
 }
 
@@ -192,6 +209,21 @@ fn Plan.ids_where(self, matches: fn(Place) -> Bool) -> List<Size> {
   }
 
   ids
+}
+
+// Returns the tote that a search would give the item, if nothing has to move. That's the one at
+// `home` in the numbers, or else the first with room.
+fn Plan.tote_with_room(self, item: Item, numbers: [Size], home: Size?) -> Size? {
+  scale = Scale(@cart.limits)
+  var rooms = List.filled(numbers.size, scale.empty_room())
+  for id, place in @places {
+    edit room = rooms[position(numbers, place.tote() else continue)]
+    room = room.after(parcel_of(@items[id], scale)) else panic("an item doesn't fit its tote")
+  }
+
+  parcel = parcel_of(item, scale)
+  if home is some(at) and rooms[at].fits(parcel) { return numbers[at] }
+  numbers[try rooms.find_where(room => room.fits(parcel))]
 }
 
 fn Plan.search(self, effort: Size) -> Layout {
@@ -207,28 +239,29 @@ fn Plan.draft(self, numbers: [Size]) -> (Layout, List<Piece>) {
   scale = Scale(@cart.limits)
   empty = scale.empty_room()
   var in_use = numbers.map(number => Tote { number, has_packed: false, base: empty })
-  var loose = List<(Size, Parcel)>()
+  var loose = List<Piece>()
+  loose.reserve(@places.size)
   for id, place in @places {
     match place {
       :packed(tote) => in_use[position(numbers, tote)].add_packed(parcel_of(@items[id], scale))
-      :planned(_) | :no_room => loose.push((id, parcel_of(@items[id], scale)))
+      :planned(_) | :no_room => loose.push(Piece { id, parcel: parcel_of(@items[id], scale) })
       :too_big | :replaced => {}
     }
   }
 
-  var draft = Layout(empty, @cart.totes, in_use), unplaced = List<Piece>()
-  for piece in layout.rank(loose, draft.empty) {
-    if @places[piece.id] is :planned(tote) {
-      draft.add(piece, position(numbers, tote))
-    } else {
-      unplaced.push(piece)
-    }
+  layout.rank(edit loose, empty)
+  var draft = Layout(empty, @cart.totes, in_use, loose.size)
+  for piece in loose {
+    if @places[piece.id] is :planned(tote) { draft.add(piece, position(numbers, tote)) }
   }
 
-  (draft, unplaced)
+  loose.retain(piece => @places[piece.id] is :no_room)
+  layout.sort_hardest_first(edit loose)
+  (draft, loose)
 }
 
 fn position(numbers: [Size], tote: Size) -> Size {
+  if numbers.get(tote) == tote { return tote }  // There are seldom any gaps.
   numbers.partition_point(number => number < tote)
 }
 

@@ -39,6 +39,7 @@ pub fn Gauge.count(self, amount: Size) -> Count? {
   claim if result is some(count) { @covers(count, amount) and (count - 1) * @unit < amount }
 
   if amount > @limit { return none }
+  if @unit == 1 { return amount }  // This saves a division.
 
   // An amount between the rounded capacity and the limit does fit, so it takes the whole lane.
   min(amount.ceil_div(@unit), @capacity)

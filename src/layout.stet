@@ -3,7 +3,7 @@
 import ../fit { Parcel, Room }
 
 // An item that's free to move. The higher its priority, the harder it is to find room for.
-pub data Piece { id: Size, parcel: Parcel, priority: F64 }
+pub data Piece { id: Size, parcel: Parcel, priority: F64 = 0.0 }
 
 // `base` is the room that the packed items leave. They aren't pieces, so a search can't move them.
 pub data Tote { number: Size, has_packed: Bool, base: Room }
@@ -26,9 +26,17 @@ pub type Layout {
   pub readonly placed: List<Placed> = [],  // In the order added, which breaks ties of priority.
 }
 
-pub fn Layout.new(empty: Room, max_totes: Size, take totes: List<Tote>) -> Layout {
+// The layout starts with no pieces, and with memory for `expected` of them.
+pub fn Layout.new(
+  empty: Room,
+  max_totes: Size,
+  take totes: List<Tote>,
+  expected: Size = 0,
+) -> Layout {
   rooms = totes.map(tote => tote.base)
-  Layout { empty, max_totes, totes, rooms }
+  var draft = Layout { empty, max_totes, totes, rooms }
+  draft.placed.reserve(expected)
+  draft
 }
 
 pub fn Layout.add(edit self, piece: Piece, at: Size) {
@@ -39,18 +47,20 @@ pub fn Layout.add(edit self, piece: Piece, at: Size) {
 // Takes every piece out, and returns them.
 pub fn Layout.take_all(edit self) -> List<Placed> {
   for at, tote in @totes { @rooms[at] = tote.base }
-  replace(edit @placed, [])
+  all = copy @placed
+  @placed.clear()
+  all
 }
 
 // Returns a layout without one of the totes, and that tote's pieces, highest priority first.
 pub fn Layout.without_tote(self, gone: Size) -> (Layout, List<Piece>) {
-  var fewer = Layout(@empty, @max_totes, @totes[..gone] + @totes[gone + 1..]), out = List<Piece>()
-  fewer.placed.reserve(@placed.size)
+  var fewer = Layout(@empty, @max_totes, @totes[..gone] + @totes[gone + 1..], @placed.size)
+  var out = List<Piece>()
   for Placed { piece, at } in @placed {
     if at == gone { out.push(piece) } else { fewer.add(piece, at - Int(at > gone)) }
   }
 
-  out.sort_by(piece => -piece.priority)
+  sort_hardest_first(edit out)
   (fewer, out)
 }
 
@@ -97,26 +107,46 @@ pub fn Layout.totes_by_id(self, id_count: Size) -> List<Size?> {
   found
 }
 
-// Makes a piece of each id and parcel, highest priority first. A piece's priority is its share of a
-// tote in each lane, weighted by how many totes' worth of that lane they all need. The mean is 1,
-// unless no piece has any size.
-pub fn rank(parcels: [(Size, Parcel)], empty: Room) -> List<Piece> {
+// Gives each piece its priority, which is its share of a tote in each lane, weighted by how many
+// totes' worth of that lane they all need. The mean is 1, unless no piece has any size.
+pub fn rank(edit pieces: [Piece], empty: Room) {
+  var needed = [0; 4]
+  for piece in pieces {
+    for lane, count in piece.parcel.counts() { needed[lane] += count }
+  }
+
   var prices = [0.0; 4], total = 0.0
   for lane, capacity in empty.counts() {
     if capacity == 0 { continue }
-    totes_needed = F64(parcels.sum(((_, parcel)) => parcel.counts()[lane])) / F64(capacity)
+    totes_needed = F64(needed[lane]) / F64(capacity)
     prices[lane] = totes_needed / F64(capacity)
     total += totes_needed * totes_needed
   }
 
-  to_mean_of_one = if total > 0.0 { F64(parcels.size) / total } else { 0.0 }
-  var pieces = List<Piece>()
-  for (id, parcel) in parcels {
+  to_mean_of_one = if total > 0.0 { F64(pieces.size) / total } else { 0.0 }
+  for edit piece in pieces {
     var price = 0.0
-    for lane, count in parcel.counts() { price += F64(count) * prices[lane] }
-    pieces.push(Piece { id, parcel, priority: price * to_mean_of_one })
+    for lane, count in piece.parcel.counts() { price += F64(count) * prices[lane] }
+    piece.priority = price * to_mean_of_one
+  }
+}
+
+// Up to this many, it's quicker to count those ahead of each piece, since that takes no branches.
+const most_to_count = 400
+
+// Pieces of equal priority keep their order.
+pub simd fn sort_hardest_first(edit pieces: [Piece]) {
+  if pieces.size > most_to_count {
+    pieces.sort_by(piece => -piece.priority)
+    return
   }
 
-  pieces.sort_by(piece => -piece.priority)
-  pieces
+  unsorted = copy pieces
+  priorities = pieces.map(piece => piece.priority)
+  for at, piece in unsorted {
+    var ahead: Size = 0
+    for other in priorities[..at] { ahead += Int(other >= piece.priority) }
+    for other in priorities[at..] { ahead += Int(other > piece.priority) }
+    pieces[ahead] = piece
+  }
 }

@@ -9,6 +9,9 @@ import ./layout { Layout, Piece }
 
 const width = 8
 
+// Adding pieces out of order takes quadratic time, so more than this in a tote are sorted first.
+const most_unsorted = 64
+
 type Words = [u64; width]
 
 // A piece's two words, and the bits of its priority, which sort as priorities do. `index` says
@@ -85,9 +88,14 @@ pub fn Racks.new(draft: Layout) -> Racks {
   }
 
   var all = Racks { racks, rows: List.filled(owners.size, Row {}), owners, columns }
-  for index, placed in reverse draft.placed {
-    entry = Entry(placed.piece, index)
-    all.insert(placed.at, entry, entry.rank + 1)
+  var indexes = List<Size>.filled_by(draft.placed.size, index => index)
+  if counts.any(count => count > most_unsorted) {
+    indexes.sort_by(index => -draft.placed[index].piece.priority)
+  }
+
+  for index in reverse indexes {
+    entry = Entry(draft.placed[index].piece, index)
+    all.insert(draft.placed[index].at, entry, entry.rank + 1)
   }
 
   all

@@ -73,6 +73,20 @@ test "odd orders get the same plans" (seed: u32) {
   expect_same_plans(Order { items, cart, substitutes }, effort: rng.below(1 << rng.between(4, 15)))
 }
 
+// These are past the sizes at which the package changes how it sorts, lists totes and rules out.
+test "large orders get the same plans" {
+  (size, heaviest) = each((450, 30), (200, 900))
+  var rng = random.new(each(0..4)), substitutes = List<Item?>()
+  items = List.filled_by(size, _ => orders.weighing(rng.below(heaviest)))
+  for _ in items {
+    substitutes.push(if rng.chance(0.03) { orders.weighing(rng.below(heaviest)) } else { none })
+  }
+
+  count = items.sum(item => item.size.weight).ceil_div(1_000)
+  cart = Cart { totes: count + each(-1, 0), limits: Amounts { weight: 1_000, bulk: 0 } }
+  expect_same_plans(Order { items, cart, substitutes }, effort: 30_000)
+}
+
 test "any items and any cart get the same plans" (
   offers: List<(Item, Item?)>,
   cart: Cart,
