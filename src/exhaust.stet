@@ -47,7 +47,10 @@ pub fn rules_out(take rooms: List<Room>, take parcels: List<Parcel>, edit budget
 
   if parcels.is_empty() or rooms.size > max_totes { return false }
   puzzle = Puzzle(rooms, parcels)
-  [few_parcels, max_parcels].any(count => not puzzle.can_fit_largest(count, edit budget))
+
+  // Those with no size in the lane would multiply the ways to try, and waste none of its room.
+  in_lane = puzzle.counts.count(count => count > 0)
+  [few_parcels, max(in_lane, 1)].any(count => not puzzle.can_fit_largest(count, edit budget))
 }
 
 // Places each parcel that has only one choice, where rooms that are alike count as one. Returns
@@ -169,6 +172,8 @@ simd fn Puzzle.can_fill(
       and @can_fill(at + 1, @rooms[at + 1], unplaced, unplaced, spare - free, edit budget)
   }
 
+  // If this tote is no different from all those after it, it may as well take the largest parcel.
+  is_like_the_rest = room == @rooms[at] and @rooms[at + 1..].all(later => later == room)
   var least_waste = free - @total(choices)
   while choices != 0 and least_waste <= spare {
     decreases choices
@@ -178,7 +183,7 @@ simd fn Puzzle.can_fill(
     choices &= choices - 1
     rest = room.after(@parcels[index]) else panic("it has just been found to fit")
     if @can_fill(at, rest, unplaced & ~chosen, choices, spare, edit budget) { return true }
-    if (chosen & @fit_later[at]) == 0 { return false }
+    if is_like_the_rest or (chosen & @fit_later[at]) == 0 { return false }
     least_waste += @counts[index]
   }
 
