@@ -116,6 +116,7 @@ fn Group.is_short(self) -> Bool { (@spare[0] | @spare[1] | @spare[2] | @spare[3]
 // Whether the totes can each take a mix and leave no group short, or else the budget has run out.
 // Totes that are alike take their mixes in order, so the first only tries those from `first_mix`
 // on.
+// allow(deep-input): there are at most `max_undecided` totes.
 fn can_choose(
   totes: [Undecided],
   mixes: [Classes],
@@ -123,6 +124,8 @@ fn can_choose(
   edit groups: [Group],
   edit budget: Int,
 ) -> Bool {
+  claim terminates
+
   tote = totes.first() else return true
   is_next_alike = totes.get(1) is some(next) and next == tote
   for at in first_mix..mixes.size {

@@ -150,6 +150,7 @@ fn Puzzle.can_fit_largest(self, count: Size, edit budget: Int) -> Bool {
 // Whether the `unplaced` parcels can go in the tote at `at`, which has `room` left, and those after
 // it, or else the budget has run out. That tote only tries those that are `offered`, and the totes
 // may waste up to `spare` between them.
+// allow(deep-input): each call uses up a parcel or a tote, and there are at most 64 of each.
 simd fn Puzzle.can_fill(
   self,
   at: Size,
@@ -159,6 +160,10 @@ simd fn Puzzle.can_fill(
   spare: Int,
   edit budget: Int,
 ) -> Bool {
+  claim terminates
+  claim budget <= old budget
+  decreases budget
+
   budget -= step_cost
   if unplaced == 0 or budget <= 0 { return true }
   fitting = @fitting(room) & unplaced

@@ -3,6 +3,9 @@
 // Each tote is a column, with its pieces in rows from the lowest priority up. To swap a piece in,
 // it's added first, and then as many of the others as still fit, from the top down. The swap's cost
 // is the total priority of those that are pushed out.
+//
+// As in the fit test, a lane of space that runs short borrows its guard, and adding sizes to it can
+// pay that back. That's why the arithmetic on those words wraps.
 
 import ./lanes { guards }
 import ./layout { Layout, Piece }
@@ -26,9 +29,7 @@ pub fn Entry.priority(self) -> F64 { F64.from_bits(@rank) }
 
 const infinite = F64.infinity().bits()
 
-// This has no size and no marks, so it's never pushed out.
-const vacant = Entry { sizes: 0, marks: 0, rank: infinite, index: 0 }
-
+// A vacant slot has no size and no marks, so it's never pushed out, and it ranks above every piece.
 data Row {
   sizes: Words = [0; width],
   marks: Words = [0; width],
@@ -132,8 +133,9 @@ inline fn fits(space: u64, bans: u64, entry: Entry) -> Bool {
   (lanes.shortfall(space, entry.sizes) | (bans & entry.marks)) == 0
 }
 
+// The low bits of a quote, which are enough for any slot.
 inline fn Racks.slot_bits(self) -> u64 {
-  u64.max_value() >> u64(@rows.size * width + 1).leading_zeros()
+  u64.max_value() >> u64(@rows.size * width).leading_zeros()
 }
 
 // Quotes for the entry in every tote. This is the search's hot loop. It only looks for the first
@@ -145,23 +147,19 @@ pub inline fn Racks.survey(edit self, entry: Entry) -> Survey {
   for edit rack in @racks {
     // `space` is what the entry would leave if the pieces below this row were gone. The highest row
     // where that's short, or that clashes, has the first piece to be pushed out.
-    var space: Words = [0; width], slots: Words = [0; width], clashes: Words = [0; width]
+    var space: Words = [0; width], clashes: Words = [0; width]
     var quotes: Words = [0; width], freed: Words = [0; width], clashes_below: Words = [0; width]
-    for k in 0..width {
-      space[k] = rack.free[k] -% entry.sizes
-      slots[k] = u64(rack.start) * width + u64(k)
-    }
-
-    for row in @rows[rack.start..rack.end] {
+    for k in 0..width { space[k] = rack.free[k] -% entry.sizes }
+    for height, row in @rows[rack.start..rack.end] {
+      first_slot = u64(rack.start + height) * width
       for k in 0..width {
         clash = bans & row.marks[k]
         is_out = (clash | (~space[k] & guards)) != 0
-        quotes[k] = if is_out { (row.ranks[k] & rank_bits) | slots[k] } else { quotes[k] }
+        quotes[k] = if is_out { (row.ranks[k] & rank_bits) | first_slot } else { quotes[k] }
         freed[k] = if is_out { row.sizes[k] } else { freed[k] }
         clashes_below[k] = if is_out { clashes[k] } else { clashes_below[k] }
         clashes[k] |= clash
         space[k] +%= row.sizes[k]
-        slots[k] +%= width
       }
     }
 
@@ -169,7 +167,8 @@ pub inline fn Racks.survey(edit self, entry: Entry) -> Survey {
     for k in 0..width {
       is_alone = (clashes_below[k] | (~((rack.free[k] -% entry.sizes) +% freed[k]) & guards)) == 0
       several = under_sum(quotes[k] & rank_bits, lowest_ranks[k]) & rank_bits
-      admitted_quote = if is_alone { quotes[k] } else { several }
+      alone = if quotes[k] == 0 { 0 } else { quotes[k] | u64(k) }
+      admitted_quote = if is_alone { alone } else { several }
       quotes[k] = if fits(rack.spaces[k], rack.bans[k], entry) { admitted_quote } else { infinite }
       second_best[k] = min(second_best[k], max(best[k], quotes[k]))
       best[k] = min(best[k], quotes[k])
@@ -189,7 +188,7 @@ pub inline fn Racks.survey(edit self, entry: Entry) -> Survey {
     also_tied |= if (second_best[k] & rank_bits) <= least[k] { u8(1) << k } else { 0 }
   }
 
-  if ((tied & (tied -% 1)) | also_tied) != 0 {
+  if tied.count_ones() > 1 or also_tied != 0 {
     return Survey { may_fit_as_is: least[0] == 0, slot: 0 }
   }
 
@@ -198,7 +197,7 @@ pub inline fn Racks.survey(edit self, entry: Entry) -> Survey {
 
 // Returns the bits of a float that's no more than the sum of two others. The mean of their bits is
 // at most their mean, and 1 more in the exponent doubles that, unless it's zero.
-inline fn under_sum(high: u64, low: u64) -> u64 { (high >> 1) +% ((low >> 1) + min(low, 1 << 52)) }
+inline fn under_sum(high: u64, low: u64) -> u64 { (high >> 1) + (low >> 1) + min(low, 1 << 52) }
 
 // Returns the least word in every column.
 inline fn spread_least(words: Words) -> Words {

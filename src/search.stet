@@ -19,28 +19,29 @@ const first_try = 8_000
 const check_divisor = 32
 
 // `effort` is the number of fit tests that are left. A step that has begun may overdraw it.
-// `doubt` is a separate budget for showing that squeezes are hopeless.
-pub type Search { effort: Int, doubt: Int, rng: random.Rng }
+// `check_budget` is a separate budget for showing that squeezes are hopeless.
+pub type Search { effort: Int, check_budget: Int, rng: random.Rng }
 
 // `:hopeless` means that the squeezes which were to follow would fail too.
 type Outcome = placed | failed | hopeless
 
 // The seed is fixed, so that the same calls always give the same plan.
-pub fn Search.new(effort: Size) -> Search { Search { effort, doubt: effort, rng: random.new(0) } }
+pub fn Search.new(effort: Size) -> Search {
+  Search { effort, check_budget: effort, rng: random.new(0) }
+}
 
 // Adds as many of the pieces as it can, which come highest priority first. If they all go in, it
 // goes on to empty totes.
-pub fn Search.pack(edit self, edit draft: Layout, pieces: [Piece]) {
+pub fn Search.pack(edit self, edit draft: Layout, take pieces: List<Piece>) {
   var stranded = List<Piece>()
-  for piece in pieces {
+  for piece in take pieces {
     if not (draft.add_to_first_fit(piece) or draft.add_to_spare_tote(piece)) {
       stranded.push(piece)
     }
   }
 
   // The easiest go first, and one that turns out to be hopeless leaves some effort for the rest.
-  var left_out = List<Piece>()
-  var is_hopeless = false
+  var left_out = List<Piece>(), is_hopeless = false
   for at, piece in reverse stranded {
     if not is_hopeless {
       outcome = @squeeze_in(edit draft, [piece], @effort / 2, stranded[..at])
@@ -158,20 +159,20 @@ fn Search.is_hopeless(
 }
 
 fn Search.rules_out(edit self, draft: Layout, pieces: [Piece], exhaust_limit: Int) -> Bool {
-  @doubt -= draft.totes.size + draft.placed.size
-  if @doubt <= 0 { return false }
+  @check_budget -= draft.totes.size + draft.placed.size
+  if @check_budget <= 0 { return false }
   var parcels = List<Parcel>()
   parcels.reserve(draft.placed.size + pieces.size)
   for placed in draft.placed { parcels.push(placed.piece.parcel) }
   for piece in pieces { parcels.push(piece.parcel) }
   rooms = draft.totes.map(tote => tote.base)
-  if bound.rules_out(rooms, parcels, edit @doubt) { return true }
+  if bound.rules_out(rooms, parcels, edit @check_budget) { return true }
 
-  var budget = min(@doubt, exhaust_limit)
+  var budget = min(@check_budget, exhaust_limit)
   if budget <= 0 { return false }
-  @doubt -= budget
+  @check_budget -= budget
   is_ruled_out = exhaust.rules_out(rooms, parcels, edit budget)
-  @doubt += max(budget, 0)
+  @check_budget += max(budget, 0)
   is_ruled_out
 }
 
