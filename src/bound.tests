@@ -40,3 +40,7 @@ test "nothing that can fit is ruled out, whatever the budget" (seed: u32, limit:
     expect not puzzles.can_fit(rooms, parcels)
   }
 }
+
+test "too many undecided totes rule nothing out" {
+  expect not is_ruled_out(empty_rooms(max_undecided + 1), [food(1), bleach(1)])
+}

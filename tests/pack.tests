@@ -80,3 +80,9 @@ test "a hopeless search stops when its effort is spent" {
   plan = totes.pack(List.filled(500, weighing(0)) + [bleach(0)], cart_of(2), effort: 50_000)
   expect plan.contents(1) == [500] and plan.left_out() == []
 }
+
+test "a search that's shown to be hopeless stops, whatever its effort" {
+  items = each([weighing(1), bleach(1)], [weighing(6), weighing(6)]) + by_weight([6])
+  plan = totes.pack(items, cart_of(3), effort: 1 << 56)
+  expect plan.places == totes.pack(items, cart_of(3), effort: 0).places
+}
