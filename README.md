@@ -50,18 +50,20 @@ A tote's free weight, bulk, chilled space and fragile space are four 15-bit lane
 
 Limits of up to 32,767 are exact. A larger one is counted in 2s, 5s, 10s or the like, with sizes rounded up and capacities down. That wastes under 0.01% of a tote for each item, so a very tight fit may be refused.
 
+The search runs that test on eight totes at once with vector instructions (src/racks.stet). It stops early when it can show that there's no room to find, from the totals (src/bound.stet) or by trying every way (src/exhaust.stet).
+
 ## Speed
-These are from one core of an AMD EPYC, by the program that `stet build bench/main.stet -o tmp/bench` builds.
+These are from one core of an AMD EPYC. A store's day of 2,000 orders, each packed and then shopped with substitutions, takes 0.43 s, or 0.59 s without AVX-512, in about 0.5 MB. `stet build bench/day.stet -o tmp/day` builds that, and `tmp/day 10` times ten days. The table is from bench/main.stet.
 
 | Job | Time | Totes on average | With no search | Lower bound |
 |-|-|-|-|-|
-| Pack 60 groceries | 1.6 ms | 5.48 | 5.66 | 5.47 |
-| Pack 300 groceries | 1.1 ms | 21.9 | 23.0 | 21.8 |
-| Pack 100 bulky items | 2.0 ms | 28.6 | 30.0 | 27.0 |
-| Pack 100,000 groceries | 0.3 s | 7,465 | 7,465 | 6,795 |
-| Substitute in an order of 60 | 0.1 ms | | | |
+| Pack 60 groceries | 0.01 ms | 5.48 | 5.66 | 5.47 |
+| Pack 300 groceries | 0.13 ms | 21.9 | 23.0 | 21.8 |
+| Pack 100 bulky items | 0.45 ms | 28.6 | 30.0 | 27.0 |
+| Pack 100,000 groceries | 0.2 s | 7,465 | 7,465 | 6,795 |
+| Substitute in an order of 60 | under 0.01 ms | | | |
 
-A search that spends all of the default effort takes about 2 ms, and the fit test alone runs about 5 billion times a second in a vectorized loop. The first pass takes time in proportion to items times totes, whatever the effort.
+A search that spends all of the default effort takes about 1 ms, and the fit test alone runs about 5 billion times a second in a vectorized loop. The first pass takes time in proportion to items times totes, whatever the effort.
 
 ## What's proved and what's tested
 Proved, for every call that returns:
@@ -70,11 +72,13 @@ Proved, for every call that returns:
 - Every item has exactly one place. Unless it was replaced, it's listed in just one tote or else as left out. `pack` calls an item too big exactly when it's over a limit by itself.
 - No call moves or replaces a packed item, and a call that's refused changes nothing.
 
-Checked at run time: the search passes each item through the fit test as it adds it to a tote, and would panic if it didn't fit.
+Checked at run time: each item goes through the fit test before it's given a tote. If the search proposed a place that didn't fit, the call would panic.
 
 Only tested, against a plain model in real units:
 - That the search's totes are copied into the plan correctly, and so that a whole plan keeps the limits, keeps goods apart and stays within the cart.
 - That accepted substitutes all get a tote, and that no other item loses its place on the cart.
 - That the search finds room. On small orders it's compared with trying every way.
+
+Also only tested: that the vector code and the early stops never change a plan. Generated shops are compared step by step with a planner that has neither (tests/reference), and test/day.sh checks a whole day in the built program.
 
 That the fit test has no branches was checked by reading its x86-64 machine code, and no test guards it.

@@ -9,7 +9,7 @@ import ./src/goods
 import ./src/layout { Layout, Piece, Tote }
 import ./src/search { Search }
 
-// Effort is roughly how many placements a search may try. This many take a few milliseconds.
+// Effort is roughly how many placements a search may try. This many take about a millisecond.
 pub const default_effort = 1_000_000
 
 pub type Amounts = goods.Amounts
