@@ -165,8 +165,9 @@ pub fn Plan.substitute(
 // that aren't packed, and none of them loses its place on the cart.
 pub fn Plan.improve(edit self, effort: Size = default_effort) { @adopt(@search(effort)) }
 
-// Returns the ids of the items in a tote.
+// Returns the ids of the items in a tote, in order.
 pub fn Plan.contents(self, tote: Size) -> List<Size> {
+  claim lists_once(result, @places.size)
   claim every id, place in @places {
     result.has(id) == (place == :planned(tote) or place == :packed(tote))
   }
@@ -176,6 +177,7 @@ pub fn Plan.contents(self, tote: Size) -> List<Size> {
 
 // Returns the ids of the items that are wanted but have no tote. `places` says why.
 pub fn Plan.left_out(self) -> List<Size> {
+  claim lists_once(result, @places.size)
   claim every id, place in @places { result.has(id) == (place is :too_big | :no_room) }
 
   @ids_where(place => place is :too_big | :no_room)
@@ -183,9 +185,17 @@ pub fn Plan.left_out(self) -> List<Size> {
 
 // Returns the numbers of the totes that have any items, in order.
 pub fn Plan.totes_in_use(self) -> List<Size> {
+  claim is_rising(result)
+  claim every tote: Size { result.has(tote) == is_in_use(@places, tote) }
+
   // The first 64 totes each have a bit, so that a usual cart needs no sorting.
   var first: u64 = 0, rest = List<Size>()
-  for place in @places {
+  for id, place in @places {
+    invariant every tote in 0..64 { has_bit(first, tote) == is_in_use(@places[..id], tote) }
+    invariant every tote: Size {
+      rest.has(tote) == (tote >= 64 and is_in_use(@places[..id], tote))
+    }
+
     tote = place.tote() else continue
     if tote < 64 { first |= 1 << tote } else { rest.push(tote) }
   }
@@ -193,13 +203,35 @@ pub fn Plan.totes_in_use(self) -> List<Size> {
   var numbers = List<Size>()
   numbers.reserve(first.count_ones())
   for tote in 0..first.bit_width() {
-    if ((first >> tote) & 1) == 1 { numbers.push(tote) }
+    invariant is_rising(numbers)
+    invariant every other: Size {
+      numbers.has(other) == (other < tote and has_bit(first, other))
+    }
+
+    if has_bit(first, tote) { numbers.push(tote) }
   }
 
   rest.sort()
   rest.dedup()
   numbers.append(rest)
   numbers
+}
+
+fn has_bit(bits: u64, at: Size) -> Bool { at < 64 and ((bits >> at) & 1) == 1 }
+
+spec fn is_in_use(places: [Place], tote: Int) -> Bool {
+  any place in places { place.tote() is some(number) and number == tote }
+}
+
+// Every id is one of the plan's, and none comes twice.
+spec fn lists_once(ids: [Size], id_count: Int) -> Bool {
+  is_rising(ids) and every id in ids { id < id_count }
+}
+
+spec fn is_rising(numbers: [Size]) -> Bool {
+  every j in 0..numbers.size {
+    every i in 0..j { numbers[i] < numbers[j] }
+  }
 }
 
 fn Plan.ids_where(self, matches: fn(Place) -> Bool) -> List<Size> {
