@@ -56,6 +56,9 @@ pub type Plan {
   pub readonly items: List<Item>,
   pub readonly places: List<Place>,
 } where places.size == items.size
+  claim every place in @places {
+    if place.tote() is some(tote) { tote < @cart.totes }
+  }
   claim every pub method { keeps_packed(old self, self) }
 
 // Whatever was packed is still the same item, in the same tote.
@@ -259,21 +262,38 @@ fn Plan.tote_with_room(self, item: Item, numbers: [Size], home: Size?) -> Size? 
 }
 
 fn Plan.search(self, effort: Size) -> Layout {
+  claim result.max_totes == @cart.totes
+
   var (draft, unplaced) = @draft(@totes_in_use())
   var searcher = Search(effort)
   searcher.pack(edit draft, unplaced)
   draft
 }
 
+// The numbers are the cart's, are in order, and include every tote that's in use.
+spec fn Plan.can_use(self, numbers: [Size]) -> Bool {
+  is_rising(numbers)
+    and (every number in numbers { number < @cart.totes })
+    and every place in @places {
+      if place.tote() is some(tote) { numbers.has(tote) }
+    }
+}
+
 // Returns a layout of these totes, and the pieces for the items that have no room, hardest first.
-// The numbers have to be in order, and to include every tote that's in use.
 fn Plan.draft(self, numbers: [Size]) -> (Layout, List<Piece>) {
+  proved require @can_use(numbers)
+  claim result.0.max_totes == @cart.totes
+
   scale = Scale(@cart.limits)
   empty = scale.empty_room()
   var in_use = numbers.map(number => Tote { number, has_packed: false, base: empty })
   var loose = List<Piece>()
   loose.reserve(@places.size)
   for id, place in @places {
+    invariant in_use.size == numbers.size and every at, tote in in_use {
+      tote.number == numbers[at] and (tote.has_packed or tote.base == empty)
+    }
+
     match place {
       :packed(tote) => in_use[position(numbers, tote)].add_packed(parcel_of(@items[id], scale))
       :planned(_) | :no_room => loose.push(Piece { id, parcel: parcel_of(@items[id], scale) })
@@ -282,6 +302,7 @@ fn Plan.draft(self, numbers: [Size]) -> (Layout, List<Piece>) {
   }
 
   layout.rank(edit loose, empty)
+  prove every at in 0..numbers.size { at <= numbers[at] }
   var draft = Layout(empty, @cart.totes, in_use, loose.size)
   for piece in loose {
     if @places[piece.id] is :planned(tote) { draft.add(piece, position(numbers, tote)) }
@@ -303,6 +324,7 @@ fn parcel_of(item: Item, scale: Scale) -> Parcel {
 
 // Gives each item that's free to move the tote that it has in the draft.
 fn Plan.adopt(edit self, draft: Layout) {
+  proved require draft.max_totes == @cart.totes
   claim @items == old @items and @cart == old @cart
   claim every id, was in old @places {
     if is_free(was) { is_free(@places[id]) } else { @places[id] == was }

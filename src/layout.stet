@@ -1,5 +1,7 @@
 // The cart as a search sees it: packed words, with no real units.
 
+part layout_proof
+
 import ../fit { Parcel, Room }
 
 // An item that's free to move. The higher its priority, the harder it is to find room for.
@@ -20,10 +22,37 @@ pub data Placed { piece: Piece, at: Size }
 // apart.
 pub type Layout {
   pub readonly empty: Room,
-  max_totes: Size,
+  pub readonly max_totes: Size,
   pub readonly totes: List<Tote>,          // Just those in use, in order of their numbers.
   pub readonly rooms: List<Room>,          // What's left in each of them.
   pub readonly placed: List<Placed> = [],  // In the order added, which breaks ties of priority.
+}
+  claim @rooms.size == @totes.size and are_on_cart(@totes, @empty, @max_totes)
+  claim every each in @placed { each.at < @totes.size }
+  claim every at, tote in @totes { room_left(tote.base, @placed, at) == @rooms[at] }
+
+// The totes are in order, each has a number on the cart, and only packed items take from a base.
+pub spec fn are_on_cart(totes: [Tote], empty: Room, max_totes: Int) -> Bool {
+  every at, tote in totes {
+    at <= tote.number < max_totes
+      and (tote.has_packed or tote.base == empty)
+      and every earlier in 0..at { totes[earlier].number < tote.number }
+  }
+}
+
+// What the fit test leaves of `base` as it lets in each piece of the tote at `at`, or none if it
+// refuses one.
+pub spec fn room_left(base: Room, placed: [Placed], at: Int) -> Room? {
+  last = placed.last() else return base
+  room = try room_left(base, placed[..placed.size - 1], at)
+  if last.at == at { room.after(last.piece.parcel) } else { room }
+}
+
+// It's for the same cart, and has the same totes of packed items.
+pub spec fn Layout.keeps_cart_of(self, before: Layout) -> Bool {
+  @empty == before.empty and @max_totes == before.max_totes and every tote: Tote {
+    if tote.has_packed { @totes.has(tote) == before.totes.has(tote) }
+  }
 }
 
 // The layout starts with no pieces, and with memory for `expected` of them.
@@ -33,6 +62,8 @@ pub fn Layout.new(
   take totes: List<Tote>,
   expected: Size = 0,
 ) -> Layout {
+  proved require are_on_cart(totes, empty, max_totes)
+
   rooms = totes.map(tote => tote.base)
   var draft = Layout { empty, max_totes, totes, rooms }
   draft.placed.reserve(expected)
@@ -54,6 +85,8 @@ pub fn Layout.take_all(edit self) -> List<Placed> {
 
 // Returns a layout without one of the totes, and that tote's pieces, highest priority first.
 pub fn Layout.without_tote(self, gone: Size) -> (Layout, List<Piece>) {
+  claim if not @totes[gone].has_packed { result.0.keeps_cart_of(self) }
+
   var fewer = Layout(@empty, @max_totes, @totes[..gone] + @totes[gone + 1..], @placed.size)
   var out = List<Piece>()
   for Placed { piece, at } in @placed {
@@ -75,12 +108,21 @@ pub fn Layout.has_spare_tote(self) -> Bool { @totes.size < @max_totes }
 
 // Puts the piece in a tote of its own, and returns whether the cart had one to spare.
 pub fn Layout.add_to_spare_tote(edit self, piece: Piece) -> Bool {
+  claim @keeps_cart_of(old self)
+
   if not @has_spare_tote() { return false }
   number = @lowest_spare_number()
   if number < @totes.size {
     for edit later in @placed { later.at += Int(later.at >= number) }
   }
 
+  prove every at, tote in @totes {
+    room_left(tote.base, @placed, at + Int(at >= number)) == @rooms[at]
+  } by {
+    same_pieces_leave_same_room(tote.base, old @placed, at, @placed, at + Int(at >= number))
+  }
+
+  proof no_pieces_leave_base(@empty, @placed, number)
   @totes.insert(number, Tote { number, has_packed: false, base: @empty })
   @rooms.insert(number, @empty)
   @add(piece, number)
@@ -93,6 +135,11 @@ pub fn Layout.renumber(edit self) {
 }
 
 fn Layout.lowest_spare_number(self) -> Size {
+  claim result <= @totes.size
+  claim every at, tote in @totes {
+    if at < result { tote.number == at } else { tote.number > at }
+  }
+
   for at, tote in @totes {
     if tote.number != at { return at }
   }
@@ -102,6 +149,10 @@ fn Layout.lowest_spare_number(self) -> Size {
 
 // Returns the tote that each id's piece is in, if any.
 pub fn Layout.totes_by_id(self, id_count: Size) -> List<Size?> {
+  claim every found in result {
+    if found is some(tote) { tote < @max_totes }
+  }
+
   var found = List<Size?>.filled(id_count, none)
   for Placed { piece, at } in @placed { found[piece.id] = @totes[at].number }
   found

@@ -33,6 +33,8 @@ pub fn Search.new(effort: Size) -> Search {
 // Adds as many of the pieces as it can, which come highest priority first. If they all go in, it
 // goes on to empty totes.
 pub fn Search.pack(edit self, edit draft: Layout, take pieces: List<Piece>) {
+  claim draft.keeps_cart_of(old draft)
+
   var stranded = List<Piece>()
   for piece in take pieces {
     if not (draft.add_to_first_fit(piece) or draft.add_to_spare_tote(piece)) {
@@ -60,6 +62,8 @@ pub fn Search.pack(edit self, edit draft: Layout, take pieces: List<Piece>) {
 // Adds all of the pieces, or returns false. Each tries the tote at `home` first, if there is one,
 // and only takes a spare tote as a last resort.
 pub fn Search.add_all(edit self, edit draft: Layout, pieces: [Piece], home: Size?) -> Bool {
+  claim draft.keeps_cart_of(old draft)
+
   var rest = List<Piece>()
   for piece in pieces {
     if home is some(at) and draft.rooms[at].fits(piece.parcel) {
@@ -85,6 +89,8 @@ pub fn Search.add_all(edit self, edit draft: Layout, pieces: [Piece], home: Size
 // Shares out the least loaded tote that has nothing packed among the others, again and again until
 // that fails.
 fn Search.empty_totes(edit self, edit draft: Layout) {
+  claim draft.keeps_cart_of(old draft)
+
   for _ in 0..draft.totes.size {
     var (fewer, pieces) = draft.without_tote(least_loaded(draft) else return)
     if @squeeze_in(edit fewer, pieces, @effort, []) is not :placed { return }
@@ -94,6 +100,8 @@ fn Search.empty_totes(edit self, edit draft: Layout) {
 
 // Returns the position of the least loaded tote that has nothing packed.
 fn least_loaded(draft: Layout) -> Size? {
+  claim if result is some(at) { at < draft.totes.size and not draft.totes[at].has_packed }
+
   var best: Size? = none, least = F64.infinity()
   for at, tote in draft.totes {
     if tote.has_packed { continue }
@@ -124,6 +132,8 @@ fn Search.squeeze_in(
   allowance: Int,
   later: [Piece]?,
 ) -> Outcome {
+  claim draft.keeps_cart_of(old draft)
+
   if allowance <= 0 { return :failed }
   stop_at = @effort - allowance
   @effort -= draft.totes.size
