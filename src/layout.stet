@@ -7,6 +7,15 @@ import ../fit { Parcel, Room }
 // An item that's free to move. The higher its priority, the harder it is to find room for.
 pub data Piece { id: Size, parcel: Parcel, priority: F64 = 0.0 }
 
+// What makes a piece the same one, whatever a search does to its priority.
+pub data Key { id: Size, parcel: Parcel }
+
+pub spec fn Piece.key(self) -> Key { Key { id: @id, parcel: @parcel } }
+
+pub spec fn has_piece(pieces: [Piece], key: Key) -> Bool {
+  any piece in pieces { piece.key() == key }
+}
+
 // `base` is the room that the packed items leave. They aren't pieces, so a search can't move them.
 pub data Tote { number: Size, has_packed: Bool, base: Room }
 
@@ -161,6 +170,8 @@ pub fn Layout.totes_by_id(self, id_count: Size) -> List<Size?> {
 // Gives each piece its priority, which is its share of a tote in each lane, weighted by how many
 // totes' worth of that lane they all need. The mean is 1, unless no piece has any size.
 pub fn rank(edit pieces: [Piece], empty: Room) {
+  claim every key: Key { has_piece(pieces, key) == has_piece(old pieces, key) }
+
   var needed = [0; 4]
   for piece in pieces {
     for lane, count in piece.parcel.counts() { needed[lane] += count }
@@ -187,17 +198,32 @@ const most_to_count = 400
 
 // Pieces of equal priority keep their order.
 pub simd fn sort_hardest_first(edit pieces: [Piece]) {
+  claim every key: Key { has_piece(pieces, key) == has_piece(old pieces, key) }
+
   if pieces.size > most_to_count {
     pieces.sort_by(piece => -piece.priority)
     return
   }
 
+  // No priority is negative, so their bits sort as they do. Unlike floats, any two are in order,
+  // so no two pieces can get the same position.
   unsorted = copy pieces
-  priorities = pieces.map(piece => piece.priority)
+  ranks = pieces.map(piece => piece.priority.bits())
   for at, piece in unsorted {
+    invariant every each in pieces { has_piece(unsorted, each.key()) }
+    invariant every done in 0..at {
+      pieces[count_ahead(ranks, done)].key() == unsorted[done].key()
+    }
+
+    rank = ranks[at]
     var ahead: Size = 0
-    for other in priorities[..at] { ahead += Int(other >= piece.priority) }
-    for other in priorities[at..] { ahead += Int(other > piece.priority) }
+    for other in ranks[..at] { ahead += Int(other >= rank) }
+    for other in ranks[at..] { ahead += Int(other > rank) }
+    prove ahead == count_ahead(ranks, at)
+    prove every done in 0..at { count_ahead(ranks, done) != ahead } by {
+      positions_differ(ranks, done, at)
+    }
+
     pieces[ahead] = piece
   }
 }

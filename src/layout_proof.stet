@@ -19,3 +19,25 @@ proof fn no_pieces_leave_base(base: Room, placed: [Placed], at: Int) {
   require every each in placed { each.at != at }
   claim room_left(base, placed, at) == base
 }
+
+// How many pieces sort ahead of the one at `at`.
+spec fn count_ahead(ranks: [u64], at: Int) -> Int {
+  require 0 <= at < ranks.size
+  claim 0 <= result < ranks.size
+
+  rank = ranks[at]
+  ranks[..at].count(other => other >= rank) + ranks[at..].count(other => other > rank)
+}
+
+proof fn positions_differ(ranks: [u64], a: Int, b: Int) {
+  require 0 <= a < b < ranks.size
+  claim count_ahead(ranks, a) != count_ahead(ranks, b)
+
+  // Whichever of the two goes first is ahead of the other, and so is all that's ahead of it.
+  (x, y) = (ranks[a], ranks[b])
+  (start, middle, end) = (ranks[..a], ranks[a + 1..b], ranks[b + 1..])
+  prove count_ahead(ranks, a)
+    == start.count(r => r >= x) + middle.count(r => r > x) + Int(y > x) + end.count(r => r > x)
+  prove count_ahead(ranks, b)
+    == start.count(r => r >= y) + Int(x >= y) + middle.count(r => r >= y) + end.count(r => r > y)
+}
