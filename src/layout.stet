@@ -64,6 +64,10 @@ pub spec fn Layout.keeps_cart_of(self, before: Layout) -> Bool {
   }
 }
 
+pub spec fn Layout.holds(self, key: Key) -> Bool {
+  any each in @placed { each.piece.key() == key }
+}
+
 // The layout starts with no pieces, and with memory for `expected` of them.
 pub fn Layout.new(
   empty: Room,
@@ -80,14 +84,18 @@ pub fn Layout.new(
 }
 
 pub fn Layout.add(edit self, piece: Piece, at: Size) {
+  claim every key: Key { @holds(key) == ((old self).holds(key) or key == piece.key()) }
+
   @rooms[at] = @rooms[at].after(piece.parcel) else panic("a piece doesn't fit its tote")
   @placed.push(Placed { piece, at })
 }
 
 // Takes every piece out, and returns them.
-pub fn Layout.take_all(edit self) -> List<Placed> {
+pub fn Layout.take_all(edit self) -> List<Piece> {
+  claim @placed.is_empty() and every key: Key { has_piece(result, key) == (old self).holds(key) }
+
   for at, tote in @totes { @rooms[at] = tote.base }
-  all = copy @placed
+  all = @placed.map(each => each.piece)
   @placed.clear()
   all
 }
@@ -95,10 +103,18 @@ pub fn Layout.take_all(edit self) -> List<Placed> {
 // Returns a layout without one of the totes, and that tote's pieces, highest priority first.
 pub fn Layout.without_tote(self, gone: Size) -> (Layout, List<Piece>) {
   claim if not @totes[gone].has_packed { result.0.keeps_cart_of(self) }
+  claim every key: Key {
+    @holds(key) == (result.0.holds(key) or has_piece(result.1, key))
+  }
 
   var fewer = Layout(@empty, @max_totes, @totes[..gone] + @totes[gone + 1..], @placed.size)
   var out = List<Piece>()
-  for Placed { piece, at } in @placed {
+  for done, Placed { piece, at } in @placed {
+    invariant every key: Key {
+      (fewer.holds(key) or has_piece(out, key))
+        == any each in @placed[..done] { each.piece.key() == key }
+    }
+
     if at == gone { out.push(piece) } else { fewer.add(piece, at - Int(at > gone)) }
   }
 
@@ -108,6 +124,10 @@ pub fn Layout.without_tote(self, gone: Size) -> (Layout, List<Piece>) {
 
 // Puts the piece in the first tote that it fits as things stand, and returns whether there was one.
 pub fn Layout.add_to_first_fit(edit self, piece: Piece) -> Bool {
+  claim every key: Key {
+    @holds(key) == ((old self).holds(key) or (result and key == piece.key()))
+  }
+
   at = @rooms.find_where(room => room.fits(piece.parcel)) else return false
   @add(piece, at)
   true
@@ -118,6 +138,9 @@ pub fn Layout.has_spare_tote(self) -> Bool { @totes.size < @max_totes }
 // Puts the piece in a tote of its own, and returns whether the cart had one to spare.
 pub fn Layout.add_to_spare_tote(edit self, piece: Piece) -> Bool {
   claim @keeps_cart_of(old self)
+  claim every key: Key {
+    @holds(key) == ((old self).holds(key) or (result and key == piece.key()))
+  }
 
   if not @has_spare_tote() { return false }
   number = @lowest_spare_number()
@@ -158,8 +181,15 @@ fn Layout.lowest_spare_number(self) -> Size {
 
 // Returns the tote that each id's piece is in, if any.
 pub fn Layout.totes_by_id(self, id_count: Size) -> List<Size?> {
-  claim every found in result {
-    if found is some(tote) { tote < @max_totes }
+  claim result.size == id_count
+  claim every each in @placed {
+    each.piece.id < id_count and result[each.piece.id] is not none
+  }
+
+  claim every id, found in result {
+    if found is some(tote) {
+      any each in @placed { each.piece.id == id and @totes[each.at].number == tote }
+    }
   }
 
   var found = List<Size?>.filled(id_count, none)

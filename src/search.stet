@@ -9,7 +9,7 @@ import random
 import ../fit { Parcel, Room }
 import ./bound
 import ./exhaust
-import ./layout { Layout, Piece }
+import ./layout { Key, Layout, Piece, has_piece }
 import ./trial { Trial }
 
 // Most squeezes that succeed take less effort than this, so it comes before the costlier check.
@@ -34,9 +34,13 @@ pub fn Search.new(effort: Size) -> Search {
 // goes on to empty totes.
 pub fn Search.pack(edit self, edit draft: Layout, take pieces: List<Piece>) {
   claim draft.keeps_cart_of(old draft)
+  claim has_gained_from(old draft, draft, old pieces)
 
   var stranded = List<Piece>()
   for piece in take pieces {
+    invariant has_gained_from(old draft, draft, old pieces)
+    invariant every each in stranded { has_piece(old pieces, each.key()) }
+
     if not (draft.add_to_first_fit(piece) or draft.add_to_spare_tote(piece)) {
       stranded.push(piece)
     }
@@ -45,6 +49,9 @@ pub fn Search.pack(edit self, edit draft: Layout, take pieces: List<Piece>) {
   // The easiest go first, and one that turns out to be hopeless leaves some effort for the rest.
   var left_out = List<Piece>(), is_hopeless = false
   for at, piece in reverse stranded {
+    invariant has_gained_from(old draft, draft, old pieces)
+    invariant every each in left_out { has_piece(old pieces, each.key()) }
+
     if not is_hopeless {
       outcome = @squeeze_in(edit draft, [piece], @effort / 2, stranded[..at])
       if outcome is :placed { continue }
@@ -55,17 +62,40 @@ pub fn Search.pack(edit self, edit draft: Layout, take pieces: List<Piece>) {
   }
 
   // A later squeeze may have opened a gap for a piece that had been given up on.
-  left_out.retain(piece => not draft.add_to_first_fit(piece))
-  if left_out.is_empty() { @empty_totes(edit draft) }
+  var has_all = true
+  for piece in left_out {
+    invariant has_gained_from(old draft, draft, old pieces)
+
+    if not draft.add_to_first_fit(piece) { has_all = false }
+  }
+
+  if has_all { @empty_totes(edit draft) }
+}
+
+// No piece has been lost, and any new ones are among these.
+spec fn has_gained_from(before: Layout, after: Layout, pieces: [Piece]) -> Bool {
+  every key: Key {
+    if before.holds(key) { after.holds(key) } else if after.holds(key) { has_piece(pieces, key) }
+  }
 }
 
 // Adds all of the pieces, or returns false. Each tries the tote at `home` first, if there is one,
 // and only takes a spare tote as a last resort.
 pub fn Search.add_all(edit self, edit draft: Layout, pieces: [Piece], home: Size?) -> Bool {
   claim draft.keeps_cart_of(old draft)
+  claim has_gained_from(old draft, draft, pieces)
+  claim if result {
+    every piece in pieces { draft.holds(piece.key()) }
+  }
 
   var rest = List<Piece>()
-  for piece in pieces {
+  for done, piece in pieces {
+    invariant has_gained_from(old draft, draft, pieces)
+    invariant every each in rest { has_piece(pieces, each.key()) }
+    invariant every each in pieces[..done] {
+      draft.holds(each.key()) or has_piece(rest, each.key())
+    }
+
     if home is some(at) and draft.rooms[at].fits(piece.parcel) {
       draft.add(piece, at)
     } else {
@@ -74,6 +104,11 @@ pub fn Search.add_all(edit self, edit draft: Layout, pieces: [Piece], home: Size
   }
 
   for done, piece in rest {
+    invariant has_gained_from(old draft, draft, pieces)
+    invariant every each in pieces {
+      draft.holds(each.key()) or has_piece(rest[done..], each.key())
+    }
+
     if draft.add_to_first_fit(piece) { continue }
     remaining = rest.size - done
 
@@ -90,6 +125,7 @@ pub fn Search.add_all(edit self, edit draft: Layout, pieces: [Piece], home: Size
 // that fails.
 fn Search.empty_totes(edit self, edit draft: Layout) {
   claim draft.keeps_cart_of(old draft)
+  claim every key: Key { draft.holds(key) == (old draft).holds(key) }
 
   for _ in 0..draft.totes.size {
     var (fewer, pieces) = draft.without_tote(least_loaded(draft) else return)
@@ -133,6 +169,9 @@ fn Search.squeeze_in(
   later: [Piece]?,
 ) -> Outcome {
   claim draft.keeps_cart_of(old draft)
+  claim every key: Key {
+    draft.holds(key) == ((old draft).holds(key) or (result is :placed and has_piece(pieces, key)))
+  }
 
   if allowance <= 0 { return :failed }
   stop_at = @effort - allowance

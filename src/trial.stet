@@ -5,7 +5,7 @@
 // awkward ones come to stay put, and the search doesn't go round in circles.
 
 import random { Rng }
-import ./layout { Layout, Piece }
+import ./layout { Key, Layout, Piece, has_piece }
 import ./racks { Entry, Racks }
 
 // The most that one swap adds to a piece's priority. It's the same for every piece: if it went by
@@ -26,21 +26,39 @@ pub fn Trial.new(draft: Layout, pieces: [Piece]) -> Trial {
   Trial { racks: Racks(draft), tote_count: draft.totes.size, piece_count, waiting }
 }
 
-// Rearranges the draft and the pieces that the trial began with, to match its totes.
+// Rearranges the draft and the pieces that the trial began with, to match its totes. Nothing about
+// the swaps is proved, so this checks that each piece fits where they put it, and that none is
+// lost.
 pub fn Trial.copy_to(self, edit draft: Layout, pieces: [Piece]) {
-  before = draft.take_all()
-  for at in 0..@tote_count {
-    for height in reverse 0..@racks.count(at) {
-      entry = @racks.entry(at, height)
-      piece = if entry.index < before.size {
-        before[entry.index].piece
-      } else {
-        pieces[entry.index - before.size]
-      }
+  claim every key: Key {
+    draft.holds(key) == ((old draft).holds(key) or has_piece(pieces, key))
+  }
 
-      draft.add(Piece { ..piece, priority: entry.priority() }, at)
+  all = draft.take_all() + pieces
+  var is_copied = List.filled(all.size, false)
+  for at in 0..@tote_count {
+    invariant has_copied(draft, all, is_copied)
+
+    for height in reverse 0..@racks.count(at) {
+      invariant has_copied(draft, all, is_copied)
+
+      entry = @racks.entry(at, height)
+      draft.add(Piece { ..all[entry.index], priority: entry.priority() }, at)
+      is_copied[entry.index] = true
     }
   }
+
+  if is_copied.has(false) { panic("a trial lost a piece") }
+}
+
+spec fn has_copied(draft: Layout, all: [Piece], is_copied: [Bool]) -> Bool {
+  is_copied.size == all.size
+    and (every index, piece in all {
+      if is_copied[index] { draft.holds(piece.key()) }
+    })
+    and every key: Key {
+      if draft.holds(key) { has_piece(all, key) }
+    }
 }
 
 // Places the waiting pieces, hardest first, until the effort is down to `stop_at`. Each step costs
