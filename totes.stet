@@ -4,9 +4,11 @@
 
 pub module
 
+part totes_proof
+
 import ./fit { Parcel, Scale }
 import ./src/goods
-import ./src/layout { Layout, Piece, Tote }
+import ./src/layout { Key, Layout, Piece, Tote, has_piece }
 import ./src/search { Search }
 
 // Effort is roughly how many placements a search may try. This many take about a millisecond.
@@ -59,7 +61,12 @@ pub type Plan {
   claim every place in @places {
     if place.tote() is some(tote) { tote < @cart.totes }
   }
-  claim every pub method { keeps_packed(old self, self) }
+  claim every id, place in @places {
+    place is :replaced or (place is :too_big) == not goods.are_within([@items[id]], @cart.limits)
+  }
+  claim every pub method {
+    keeps_packed(old self, self) and leaves_none_out(old self, self)
+  }
 
 // Whatever was packed is still the same item, in the same tote.
 spec fn keeps_packed(before: Plan, after: Plan) -> Bool {
@@ -68,6 +75,15 @@ spec fn keeps_packed(before: Plan, after: Plan) -> Bool {
       after.places[id] == place and after.items[id] == before.items[id]
     }
   }
+}
+
+// The cart and the items are the same, and no item that had a tote is now left out.
+spec fn leaves_none_out(before: Plan, after: Plan) -> Bool {
+  after.cart == before.cart
+    and before.items.is_prefix_of(after.items)
+    and every id, place in before.places {
+      if place is :planned(_) { after.places[id] is not :too_big | :no_room }
+    }
 }
 
 // Finds a tote for each item, using as few totes as it can. Those that it can't place are in the
@@ -132,8 +148,16 @@ pub fn Plan.substitute(
     @items == old @items + substitutes and @places[id] == :replaced
   }
 
-  tested claim if succeeds {
-    every new in result { @places[new] is :planned(_) }
+  claim if succeeds {
+    result.size == substitutes.size and every offset, new in result {
+      new == old @items.size + offset and @places[new] is :planned(_)
+    }
+  }
+
+  // Every other item that was planned still is, and the rest are just as they were.
+  claim every other, was in old @places {
+    other == id
+      or if was is :planned(_) { @places[other] is :planned(_) } else { @places[other] == was }
   }
 
   place = @places.get(id) else fail :unknown_item
@@ -153,11 +177,7 @@ pub fn Plan.substitute(
   if substitutes is [only] and next.tote_with_room(only, numbers, home) is some(tote) {
     next.places[first_id] = :planned(tote)
   } else {
-    var (draft, unplaced) = next.draft(numbers)
-    unplaced.retain(piece => piece.id >= first_id)
-    var searcher = Search(effort)
-    if not searcher.add_all(edit draft, unplaced, home) { fail :no_room }
-    next.adopt(draft)
+    next.adopt(next.search_for(first_id, numbers, home, effort) else fail :no_room)
   }
 
   self = next
@@ -166,7 +186,18 @@ pub fn Plan.substitute(
 
 // Tries again to place the items that had no room, and then to empty totes. It only moves items
 // that aren't packed, and none of them loses its place on the cart.
-pub fn Plan.improve(edit self, effort: Size = default_effort) { @adopt(@search(effort)) }
+pub fn Plan.improve(edit self, effort: Size = default_effort) {
+  claim @items == old @items
+  claim every id, was in old @places {
+    match was {
+      :planned(_) => @places[id] is :planned(_)
+      :no_room => @places[id] is :planned(_) | :no_room
+      :packed(_) | :too_big | :replaced => @places[id] == was
+    }
+  }
+
+  @adopt(@search(effort))
+}
 
 // Returns the ids of the items in a tote, in order.
 pub fn Plan.contents(self, tote: Size) -> List<Size> {
@@ -249,6 +280,8 @@ fn Plan.ids_where(self, matches: fn(Place) -> Bool) -> List<Size> {
 // Returns the tote that a search would give the item, if nothing has to move. That's the one at
 // `home` in the numbers, or else the first with room.
 fn Plan.tote_with_room(self, item: Item, numbers: [Size], home: Size?) -> Size? {
+  claim if result is some(tote) { numbers.has(tote) }
+
   scale = Scale(@cart.limits)
   var rooms = List.filled(numbers.size, scale.empty_room())
   for id, place in @places {
@@ -262,7 +295,7 @@ fn Plan.tote_with_room(self, item: Item, numbers: [Size], home: Size?) -> Size? 
 }
 
 fn Plan.search(self, effort: Size) -> Layout {
-  claim result.max_totes == @cart.totes
+  claim @is_drafted_in(result)
 
   var (draft, unplaced) = @draft(@totes_in_use())
   var searcher = Search(effort)
@@ -270,19 +303,45 @@ fn Plan.search(self, effort: Size) -> Layout {
   draft
 }
 
-// The numbers are the cart's, are in order, and include every tote that's in use.
-spec fn Plan.can_use(self, numbers: [Size]) -> Bool {
-  is_rising(numbers)
-    and (every number in numbers { number < @cart.totes })
-    and every place in @places {
-      if place.tote() is some(tote) { numbers.has(tote) }
+// Returns a layout that adds all the items from `first_id` on, and no others, or none if it finds
+// no room for them.
+fn Plan.search_for(self, first_id: Size, numbers: [Size], home: Size?, effort: Size) -> Layout? {
+  proved require @can_use(numbers)
+  claim if result is some(draft) {
+    @is_drafted_in(draft) and every id, place in @places {
+      if place is :no_room { draft.holds_id(id) == (id >= first_id) }
     }
+  }
+
+  var (draft, unplaced) = @draft(numbers)
+  unplaced.retain(piece => piece.id >= first_id)
+  var searcher = Search(effort)
+  if not searcher.add_all(edit draft, unplaced, home) { return none }
+  prove every id, place in @places {
+    if place is :no_room and id >= first_id { draft.holds_id(id) }
+  } by {
+    has_own_key(self, id)
+  }
+
+  prove every each in draft.placed {
+    draft.holds(each.piece.key())
+      and (each.piece.id >= first_id or @places[each.piece.id] is :planned(_))
+  }
+
+  draft
 }
 
 // Returns a layout of these totes, and the pieces for the items that have no room, hardest first.
 fn Plan.draft(self, numbers: [Size]) -> (Layout, List<Piece>) {
   proved require @can_use(numbers)
-  claim result.0.max_totes == @cart.totes
+  claim @is_drafted_in(result.0)
+  claim every key: Key {
+    if result.0.holds(key) { @places[key.id] is :planned(_) }
+  }
+
+  claim every key: Key {
+    has_piece(result.1, key) == (@has_key(key) and @places[key.id] is :no_room)
+  }
 
   scale = Scale(@cart.limits)
   empty = scale.empty_room()
@@ -294,6 +353,8 @@ fn Plan.draft(self, numbers: [Size]) -> (Layout, List<Piece>) {
       tote.number == numbers[at] and (tote.has_packed or tote.base == empty)
     }
 
+    invariant every key: Key { has_piece(loose, key) == (key.id < id and @has_key(key)) }
+
     match place {
       :packed(tote) => in_use[position(numbers, tote)].add_packed(parcel_of(@items[id], scale))
       :planned(_) | :no_room => loose.push(Piece { id, parcel: parcel_of(@items[id], scale) })
@@ -304,7 +365,11 @@ fn Plan.draft(self, numbers: [Size]) -> (Layout, List<Piece>) {
   layout.rank(edit loose, empty)
   prove every at in 0..numbers.size { at <= numbers[at] }
   var draft = Layout(empty, @cart.totes, in_use, loose.size)
-  for piece in loose {
+  for done, piece in loose {
+    invariant every key: Key {
+      draft.holds(key) == (has_piece(loose[..done], key) and @places[key.id] is :planned(_))
+    }
+
     if @places[piece.id] is :planned(tote) { draft.add(piece, position(numbers, tote)) }
   }
 
@@ -324,10 +389,22 @@ fn parcel_of(item: Item, scale: Scale) -> Parcel {
 
 // Gives each item that's free to move the tote that it has in the draft.
 fn Plan.adopt(edit self, draft: Layout) {
-  proved require draft.max_totes == @cart.totes
+  proved require @is_drafted_in(draft)
   claim @items == old @items and @cart == old @cart
   claim every id, was in old @places {
-    if is_free(was) { is_free(@places[id]) } else { @places[id] == was }
+    if not is_free(was) {
+      @places[id] == was
+    } else if draft.holds_id(id) {
+      @places[id] is :planned(_)
+    } else {
+      was is :no_room and @places[id] is :no_room
+    }
+  }
+
+  prove every id, place in @places {
+    if place is :planned(_) { draft.holds_id(id) }
+  } by {
+    has_own_key(self, id)
   }
 
   for id, found in draft.totes_by_id(@places.size) {

@@ -68,6 +68,10 @@ pub spec fn Layout.holds(self, key: Key) -> Bool {
   any each in @placed { each.piece.key() == key }
 }
 
+pub spec fn Layout.holds_id(self, id: Int) -> Bool {
+  any each in @placed { each.piece.id == id }
+}
+
 // The layout starts with no pieces, and with memory for `expected` of them.
 pub fn Layout.new(
   empty: Room,
