@@ -82,3 +82,21 @@ proof fn one_and_tests_both_ways(held: Item, new: Item) {
   clashes = Item { ..new, kinds: held.avoids & new.kinds, avoids: new.avoids & held.kinds }
   prove (bans_of(held) & marks_of(new)) == marks_of(clashes) by bits
 }
+
+// The room is what the fit test leaves once it has let these items into one tote.
+pub spec fn Scale.has_let_in(self, room: Room, items: [Item]) -> Bool {
+  opaque
+
+  claim if result { goods.is_safe(items, @limits()) }
+
+  @accounts_for(room, items) and goods.can_all_share(items)
+}
+
+pub proof fn starts_empty(scale: Scale) { claim scale.has_let_in(scale.empty_room(), []) }
+
+pub proof fn lets_in_another(scale: Scale, room: Room, items: [Item], parcel: Parcel, new: Item) {
+  require scale.has_let_in(room, items), scale.measure(new) == parcel
+  claim if room.after(parcel) is some(next) { scale.has_let_in(next, items + [new]) }
+
+  if room.fits(parcel) { adding_is_safe(scale, room, items, parcel, new) }
+}

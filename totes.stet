@@ -6,9 +6,9 @@ pub module
 
 part totes_proof
 
-import ./fit { Parcel, Scale }
+import ./fit { Parcel, Room, Scale }
 import ./src/goods
-import ./src/layout { Key, Layout, Piece, Tote, has_piece }
+import ./src/layout { Key, Layout, Piece, Placed, Tote, has_piece }
 import ./src/search { Search }
 
 // Effort is roughly how many placements a search may try. This many take about a millisecond.
@@ -58,6 +58,7 @@ pub type Plan {
   pub readonly items: List<Item>,
   pub readonly places: List<Place>,
 } where places.size == items.size
+  claim are_totes_safe(@items, @places, @cart.limits)
   claim every place in @places {
     if place.tote() is some(tote) { tote < @cart.totes }
   }
@@ -67,6 +68,46 @@ pub type Plan {
   claim every pub method {
     keeps_packed(old self, self) and leaves_none_out(old self, self)
   }
+
+// No tote is over a limit, or has two goods that are incompatible.
+spec fn are_totes_safe(items: [Item], places: [Place], limits: Amounts) -> Bool {
+  places.size == items.size
+    and every tote: Size { goods.is_safe(items_in(items, places, tote), limits) }
+}
+
+// What's planned or packed in a tote.
+spec fn items_in(items: [Item], places: [Place], tote: Int) -> [Item] {
+  require places.size <= items.size
+
+  items_at(items, ids_in(places, tote))
+}
+
+// The ids of those items, each just once.
+spec fn ids_in(places: [Place], tote: Int) -> [Int] {
+  claim every j in 0..result.size {
+    every i in 0..j { result[i] < result[j] }
+  }
+
+  claim every id in result { 0 <= id < places.size and is_in(places[id], tote) }
+  claim every id, place in places {
+    if is_in(place, tote) { result.has(id) }
+  }
+
+  last = places.last() else return []
+  ids_in(places[..places.size - 1], tote) + if is_in(last, tote) { [places.size - 1] } else { [] }
+}
+
+spec fn is_in(place: Place, tote: Int) -> Bool {
+  (place is :planned(number) | :packed(number)) and number == tote
+}
+
+spec fn items_at(items: [Item], ids: [Int]) -> [Item] {
+  require every id in ids { 0 <= id < items.size }
+  claim result.size == ids.size and every at, id in ids { result[at] == items[id] }
+
+  last = ids.last() else return []
+  items_at(items, ids[..ids.size - 1]) + [items[last]]
+}
 
 // Whatever was packed is still the same item, in the same tote.
 spec fn keeps_packed(before: Plan, after: Plan) -> Bool {
@@ -99,7 +140,9 @@ pub fn pack(items: [Item], cart: Cart, effort: Size = default_effort) -> Plan {
   }
 
   scale = Scale(cart.limits)
-  var plan = Plan { cart, items, places: items.map(item => starting_place(item, scale)) }
+  places = items.map(item => starting_place(item, scale))
+  prove every tote: Size { ids_in(places, tote).size == 0 }
+  var plan = Plan { cart, items, places }
   var draft = plan.search(effort)
 
   // Nothing is packed yet, so the totes can close up the gaps that emptied ones left.
@@ -130,6 +173,7 @@ pub fn Plan.mark_packed(edit self, id: Int) -> Size fails Refusal {
     :too_big | :no_room => fail :left_out
   }
 
+  proof stays_safe(self, @items, @places.with_item_at(id, :packed(tote)))
   @places[id] = :packed(tote)
   tote
 }
@@ -169,12 +213,15 @@ pub fn Plan.substitute(
   if new_places.has(:too_big) { fail :too_big }
 
   first_id = @items.size
-  var next = Plan { cart: @cart, items: @items + substitutes, places: @places + new_places }
-  next.places[id] = :replaced
+  var places = @places + new_places
+  places[id] = :replaced
+  proof stays_safe(self, @items + substitutes, places)
+  var next = Plan { cart: @cart, items: @items + substitutes, places }
 
   numbers = @totes_in_use()
   home: Size? = place.tote().map(tote => position(numbers, tote))
   if substitutes is [only] and next.tote_with_room(only, numbers, home) is some(tote) {
+    proof one_more_is_safe(next, first_id, tote)
     next.places[first_id] = :planned(tote)
   } else {
     next.adopt(next.search_for(first_id, numbers, home, effort) else fail :no_room)
@@ -206,7 +253,12 @@ pub fn Plan.contents(self, tote: Size) -> List<Size> {
     result.has(id) == (place == :planned(tote) or place == :packed(tote))
   }
 
-  @ids_where(place => place.tote() == tote)
+  claim goods.is_safe(result.map(id => @items[id]), @cart.limits)
+
+  ids = @ids_where(place => place.tote() == tote)
+  proof fewer_are_safe(@items, ids.map(id => Int(id)), ids_in(@places, tote), @cart.limits)
+  prove ids.map(id => @items[id]) == items_at(@items, ids.map(id => Int(id)))
+  ids
 }
 
 // Returns the ids of the items that are wanted but have no tote. `places` says why.
@@ -280,18 +332,35 @@ fn Plan.ids_where(self, matches: fn(Place) -> Bool) -> List<Size> {
 // Returns the tote that a search would give the item, if nothing has to move. That's the one at
 // `home` in the numbers, or else the first with room.
 fn Plan.tote_with_room(self, item: Item, numbers: [Size], home: Size?) -> Size? {
-  claim if result is some(tote) { numbers.has(tote) }
+  proved require @can_use(numbers)
+  claim if result is some(tote) {
+    numbers.has(tote) and goods.is_safe(items_in(@items, @places, tote) + [item], @cart.limits)
+  }
 
   scale = Scale(@cart.limits)
   var rooms = List.filled(numbers.size, scale.empty_room())
+  proof fit.starts_empty(scale)
   for id, place in @places {
-    edit room = rooms[position(numbers, place.tote() else continue)]
-    room = room.after(parcel_of(@items[id], scale)) else panic("an item doesn't fit its tote")
+    invariant rooms.size == numbers.size and every at, room in rooms {
+      scale.has_let_in(room, items_in(@items, @places[..id], numbers[at]))
+    }
+
+    at = position(numbers, place.tote() else continue)
+    other = parcel_of(@items[id], scale)
+    spec held = items_in(@items, @places[..id], numbers[at])
+    proof fit.lets_in_another(scale, rooms[at], held, other, @items[id])
+    rooms[at] = rooms[at].after(other) else panic("an item doesn't fit its tote")
   }
 
   parcel = parcel_of(item, scale)
-  if home is some(at) and rooms[at].fits(parcel) { return numbers[at] }
-  numbers[try rooms.find_where(room => room.fits(parcel))]
+  at = if home is some(own) and rooms[own].fits(parcel) {
+    own
+  } else {
+    try rooms.find_where(room => room.fits(parcel))
+  }
+
+  proof fit.lets_in_another(scale, rooms[at], items_in(@items, @places, numbers[at]), parcel, item)
+  numbers[at]
 }
 
 fn Plan.search(self, effort: Size) -> Layout {
@@ -348,15 +417,24 @@ fn Plan.draft(self, numbers: [Size]) -> (Layout, List<Piece>) {
   var in_use = numbers.map(number => Tote { number, has_packed: false, base: empty })
   var loose = List<Piece>()
   loose.reserve(@places.size)
+  proof fit.starts_empty(scale)
   for id, place in @places {
     invariant in_use.size == numbers.size and every at, tote in in_use {
-      tote.number == numbers[at] and (tote.has_packed or tote.base == empty)
+      tote.number == numbers[at]
+        and (tote.has_packed
+          or (tote.base == empty and packed_in(@places[..id], tote.number).size == 0))
+        and scale.has_let_in(tote.base, items_at(@items, packed_in(@places[..id], tote.number)))
     }
 
     invariant every key: Key { has_piece(loose, key) == (key.id < id and @has_key(key)) }
 
     match place {
-      :packed(tote) => in_use[position(numbers, tote)].add_packed(parcel_of(@items[id], scale))
+      :packed(tote) => {
+        (at, parcel) = (position(numbers, tote), parcel_of(@items[id], scale))
+        spec held = items_at(@items, packed_in(@places[..id], tote))
+        proof fit.lets_in_another(scale, in_use[at].base, held, parcel, @items[id])
+        in_use[at].add_packed(parcel)
+      }
       :planned(_) | :no_room => loose.push(Piece { id, parcel: parcel_of(@items[id], scale) })
       :too_big | :replaced => {}
     }
@@ -379,6 +457,8 @@ fn Plan.draft(self, numbers: [Size]) -> (Layout, List<Piece>) {
 }
 
 fn position(numbers: [Size], tote: Size) -> Size {
+  claim if is_rising(numbers) and numbers.has(tote) { numbers.get(result) == tote }
+
   if numbers.get(tote) == tote { return tote }  // There are seldom any gaps.
   numbers.partition_point(number => number < tote)
 }
@@ -411,6 +491,10 @@ fn Plan.adopt(edit self, draft: Layout) {
     if is_free(@places[id]) {
       @places[id] = if found is some(tote) { :planned(tote) } else { :no_room }
     }
+  }
+
+  prove every tote: Size { goods.is_safe(items_in(@items, @places, tote), @cart.limits) } by {
+    drafted_tote_is_safe(old self, draft, @places, tote)
   }
 }
 

@@ -29,3 +29,7 @@ pub spec fn can_all_share(items: [Item]) -> Bool {
     every j in 0..i { can_share(items[i], items[j]) }
   }
 }
+
+pub spec fn is_safe(items: [Item], limits: Amounts) -> Bool {
+  are_within(items, limits) and can_all_share(items)
+}
