@@ -139,14 +139,24 @@ pub fn pack(items: [Item], cart: Cart, effort: Size = default_effort) -> Plan {
     }
   }
 
+  // With a tote for every item, there's always room.
+  claim if items.size <= cart.totes { not result.places.has(:no_room) }
+
   scale = Scale(cart.limits)
   places = items.map(item => starting_place(item, scale))
   prove every tote: Size { ids_in(places, tote).size == 0 }
   var plan = Plan { cart, items, places }
+  prove plan.totes_in_use().size == 0 by { prove plan.totes_in_use().first() is none }
   var draft = plan.search(effort)
 
   // Nothing is packed yet, so the totes can close up the gaps that emptied ones left.
   draft.renumber()
+  prove if items.size <= cart.totes {
+    every id, place in plan.places {
+      if place is :no_room { draft.holds_id(id) }
+    }
+  }
+
   plan.adopt(draft)
   plan
 }
@@ -187,6 +197,20 @@ pub fn Plan.substitute(
   substitutes: [Item],
   effort: Size = default_effort,
 ) -> List<Size> fails Refusal {
+  // Each refusal has its reason, and there's always room if each substitute could take a spare
+  // tote.
+  claim match (old @places).get(id) {
+    none => fails :unknown_item
+    some(:packed(_)) => fails :already_packed
+    some(:replaced) => fails :already_replaced
+    else => if any item in substitutes { not goods.are_within([item], @cart.limits) } {
+      fails :too_big
+    } else {
+      succeeds
+        or (fails :no_room and substitutes.size > @cart.totes - (old self).totes_in_use().size)
+    }
+  }
+
   claim if fails { identical(self, old self) }
   claim if succeeds {
     @items == old @items + substitutes and @places[id] == :replaced
@@ -271,7 +295,7 @@ pub fn Plan.left_out(self) -> List<Size> {
 
 // Returns the numbers of the totes that have any items, in order.
 pub fn Plan.totes_in_use(self) -> List<Size> {
-  claim is_rising(result)
+  claim is_rising(result) and result.size <= @cart.totes
   claim every tote: Size { result.has(tote) == is_in_use(@places, tote) }
 
   // The first 64 totes each have a bit, so that a usual cart needs no sorting.
@@ -300,6 +324,7 @@ pub fn Plan.totes_in_use(self) -> List<Size> {
   rest.sort()
   rest.dedup()
   numbers.append(rest)
+  prove every at in 0..numbers.size { at <= numbers[at] < @cart.totes }
   numbers
 }
 
@@ -365,10 +390,23 @@ fn Plan.tote_with_room(self, item: Item, numbers: [Size], home: Size?) -> Size? 
 
 fn Plan.search(self, effort: Size) -> Layout {
   claim @is_drafted_in(result)
+  claim if @totes_in_use().size + @places.size <= @cart.totes {
+    every id, place in @places {
+      if place is :no_room { result.holds_id(id) }
+    }
+  }
 
-  var (draft, unplaced) = @draft(@totes_in_use())
+  var (draft, unplaced) = @draft(@totes_in_use(), 0)
   var searcher = Search(effort)
   searcher.pack(edit draft, unplaced)
+  prove every id, place in @places {
+    if place is :no_room and @totes_in_use().size + @places.size <= @cart.totes {
+      draft.holds_id(id)
+    }
+  } by {
+    has_own_key(self, id)
+  }
+
   draft
 }
 
@@ -382,8 +420,9 @@ fn Plan.search_for(self, first_id: Size, numbers: [Size], home: Size?, effort: S
     }
   }
 
-  var (draft, unplaced) = @draft(numbers)
-  unplaced.retain(piece => piece.id >= first_id)
+  claim if result is none { max(@places.size - first_id, 0) > @cart.totes - numbers.size }
+
+  var (draft, unplaced) = @draft(numbers, first_id)
   var searcher = Search(effort)
   if not searcher.add_all(edit draft, unplaced, home) { return none }
   prove every id, place in @places {
@@ -400,8 +439,9 @@ fn Plan.search_for(self, first_id: Size, numbers: [Size], home: Size?, effort: S
   draft
 }
 
-// Returns a layout of these totes, and the pieces for the items that have no room, hardest first.
-fn Plan.draft(self, numbers: [Size]) -> (Layout, List<Piece>) {
+// Returns a layout of these totes, and the pieces for the items from `first_id` on that have no
+// room, hardest first.
+fn Plan.draft(self, numbers: [Size], first_id: Size) -> (Layout, List<Piece>) {
   proved require @can_use(numbers)
   claim @is_drafted_in(result.0)
   claim every key: Key {
@@ -409,8 +449,11 @@ fn Plan.draft(self, numbers: [Size]) -> (Layout, List<Piece>) {
   }
 
   claim every key: Key {
-    has_piece(result.1, key) == (@has_key(key) and @places[key.id] is :no_room)
+    has_piece(result.1, key)
+      == (@has_key(key) and @places[key.id] is :no_room and key.id >= first_id)
   }
+
+  claim result.0.totes.size == numbers.size and result.1.size <= max(@places.size - first_id, 0)
 
   scale = Scale(@cart.limits)
   empty = scale.empty_room()
@@ -427,6 +470,7 @@ fn Plan.draft(self, numbers: [Size]) -> (Layout, List<Piece>) {
     }
 
     invariant every key: Key { has_piece(loose, key) == (key.id < id and @has_key(key)) }
+    invariant loose.count(piece => piece.id >= first_id) <= max(id - first_id, 0)
 
     match place {
       :packed(tote) => {
@@ -440,7 +484,9 @@ fn Plan.draft(self, numbers: [Size]) -> (Layout, List<Piece>) {
     }
   }
 
+  prove loose.map(piece => piece.id).count(id => id >= first_id) <= max(@places.size - first_id, 0)
   layout.rank(edit loose, empty)
+  prove loose.count(piece => piece.id >= first_id) <= max(@places.size - first_id, 0)
   prove every at in 0..numbers.size { at <= numbers[at] }
   var draft = Layout(empty, @cart.totes, in_use, loose.size)
   for done, piece in loose {
@@ -451,6 +497,7 @@ fn Plan.draft(self, numbers: [Size]) -> (Layout, List<Piece>) {
     if @places[piece.id] is :planned(tote) { draft.add(piece, position(numbers, tote)) }
   }
 
+  loose.retain(piece => piece.id >= first_id)
   loose.retain(piece => @places[piece.id] is :no_room)
   layout.sort_hardest_first(edit loose)
   (draft, loose)

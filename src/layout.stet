@@ -141,6 +141,7 @@ pub fn Layout.has_spare_tote(self) -> Bool { @totes.size < @max_totes }
 
 // Puts the piece in a tote of its own, and returns whether the cart had one to spare.
 pub fn Layout.add_to_spare_tote(edit self, piece: Piece) -> Bool {
+  claim result == (old self).has_spare_tote() and @totes.size == old @totes.size + Int(result)
   claim @keeps_cart_of(old self)
   claim every key: Key {
     @holds(key) == ((old self).holds(key) or (result and key == piece.key()))
@@ -205,6 +206,7 @@ pub fn Layout.totes_by_id(self, id_count: Size) -> List<Size?> {
 // totes' worth of that lane they all need. The mean is 1, unless no piece has any size.
 pub fn rank(edit pieces: [Piece], empty: Room) {
   claim every key: Key { has_piece(pieces, key) == has_piece(old pieces, key) }
+  claim pieces.map(piece => piece.id) == (old pieces).map(piece => piece.id)
 
   var needed = [0; 4]
   for piece in pieces {

@@ -35,9 +35,17 @@ pub fn Search.new(effort: Size) -> Search {
 pub fn Search.pack(edit self, edit draft: Layout, take pieces: List<Piece>) {
   claim draft.keeps_cart_of(old draft)
   claim has_gained_from(old draft, draft, old pieces)
+  claim if has_spares_for(old draft, old pieces) {
+    every piece in old pieces { draft.holds(piece.key()) }
+  }
 
   var stranded = List<Piece>()
-  for piece in take pieces {
+  for done, piece in take pieces {
+    invariant draft.totes.size <= (old draft).totes.size + done
+    invariant if has_spares_for(old draft, old pieces) {
+      stranded.is_empty() and every each in (old pieces)[..done] { draft.holds(each.key()) }
+    }
+
     invariant has_gained_from(old draft, draft, old pieces)
     invariant every each in stranded { has_piece(old pieces, each.key()) }
 
@@ -72,6 +80,10 @@ pub fn Search.pack(edit self, edit draft: Layout, take pieces: List<Piece>) {
   if has_all { @empty_totes(edit draft) }
 }
 
+spec fn has_spares_for(draft: Layout, pieces: [Piece]) -> Bool {
+  draft.totes.size + pieces.size <= draft.max_totes
+}
+
 // No piece has been lost, and any new ones are among these.
 spec fn has_gained_from(before: Layout, after: Layout, pieces: [Piece]) -> Bool {
   every key: Key {
@@ -84,6 +96,7 @@ spec fn has_gained_from(before: Layout, after: Layout, pieces: [Piece]) -> Bool 
 pub fn Search.add_all(edit self, edit draft: Layout, pieces: [Piece], home: Size?) -> Bool {
   claim draft.keeps_cart_of(old draft)
   claim has_gained_from(old draft, draft, pieces)
+  claim if has_spares_for(old draft, pieces) { result }
   claim if result {
     every piece in pieces { draft.holds(piece.key()) }
   }
@@ -104,6 +117,7 @@ pub fn Search.add_all(edit self, edit draft: Layout, pieces: [Piece], home: Size
   }
 
   for done, piece in rest {
+    invariant draft.totes.size <= (old draft).totes.size + done
     invariant has_gained_from(old draft, draft, pieces)
     invariant every each in pieces {
       draft.holds(each.key()) or has_piece(rest[done..], each.key())
@@ -168,7 +182,7 @@ fn Search.squeeze_in(
   allowance: Int,
   later: [Piece]?,
 ) -> Outcome {
-  claim draft.keeps_cart_of(old draft)
+  claim draft.keeps_cart_of(old draft) and draft.totes.size == (old draft).totes.size
   claim every key: Key {
     draft.holds(key) == ((old draft).holds(key) or (result is :placed and has_piece(pieces, key)))
   }
