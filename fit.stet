@@ -65,12 +65,12 @@ pub fn Scale.measure(self, item: Item) -> Parcel? {
 
 fn marks_of(item: Item) -> u64 { u64(item.kinds) | (u64(item.avoids) << 32) }
 
-// Whether the parcel can join this tote. The `|` keeps it free of branches, as `and` wouldn't.
+// Whether the parcel can join this tote. It has no branches.
 pub fn Room.fits(self, parcel: Parcel) -> Bool {
   claim result == (lanes.has_room(@space, parcel.sizes) and (@bans & parcel.marks) == 0)
   claim never allocates
 
-  (lanes.shortfall(@space, parcel.sizes) | (@bans & parcel.marks)) == 0
+  lanes.fits(@space, @bans, parcel.sizes, parcel.marks)
 }
 
 // Returns the room that's left once the parcel is in, or none if it doesn't fit.

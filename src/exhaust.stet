@@ -31,6 +31,9 @@ type Puzzle {
   counts: [Count; max_parcels] = [0; max_parcels],
   fit_later: [u64; max_totes] = [0; max_totes],
 }
+  claim @parcels.size <= max_parcels and every at, parcel in @parcels {
+    @sizes[at / 8][at % 8] == parcel.sizes and @marks[at / 8][at % 8] == parcel.marks
+  }
 
 // `budget` limits the work, and the answer is false if it runs out.
 pub fn rules_out(take rooms: List<Room>, take parcels: List<Parcel>, edit budget: Int) -> Bool {
@@ -118,12 +121,20 @@ fn tightest_lane(rooms: [Room], parcels: [Parcel]) -> Lane {
 
 // Returns the set of parcels that fit the room. The bits past the last parcel mean nothing.
 inline fn Puzzle.fitting(self, room: Room) -> u64 {
+  claim every at, parcel in @parcels { (((result >> at) & 1) == 1) == room.fits(parcel) }
+
   var found: u64 = 0
   for row in 0..@parcels.size.ceil_div(8) {
+    invariant every at in 0..max_parcels {
+      (((found >> at) & 1) == 1)
+        == (at < 8 * row
+          and lanes.fits(room.space, room.bans, @sizes[at / 8][at % 8], @marks[at / 8][at % 8]))
+    }
+
     var bits: u8 = 0
     for k in 0..8 {
-      misfit = lanes.shortfall(room.space, @sizes[row][k]) | (room.bans & @marks[row][k])
-      bits |= if misfit == 0 { u8(1) << k } else { 0 }
+      is_fit = lanes.fits(room.space, room.bans, @sizes[row][k], @marks[row][k])
+      bits |= if is_fit { u8(1) << k } else { 0 }
     }
 
     found |= u64(bits) << (8 * row)

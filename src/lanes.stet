@@ -9,6 +9,7 @@
 
 pub const max_count = 0x7fff
 pub const guards: u64 = 0x8000_8000_8000_8000
+pub const no_tote: u64 = ~guards
 
 pub type Count = Int where 0 <= it <= max_count
 pub type Lane = Int where 0 <= it < 4
@@ -33,12 +34,29 @@ pub fn space_for(sizes: u64) -> u64 {
   sizes | guards
 }
 
-// Returns the guards of the lanes that are too small, so zero means that all four sizes fit.
-pub fn shortfall(space: u64, sizes: u64) -> u64 {
-  claim if is_space(space) and is_sizes(sizes) { (result == 0) == has_room(space, sizes) }
+// The fit test, on bare words. Everything that asks whether something fits comes here, or to
+// `is_clear` if it keeps a running total.
+pub inline fn fits(space: u64, bans: u64, sizes: u64, marks: u64) -> Bool {
+  claim if is_space(space) and is_sizes(sizes) {
+    result == (has_room(space, sizes) and (bans & marks) == 0)
+  }
 
-  ~(space -% sizes) & guards
+  // Nothing fits the word that stands for no tote.
+  claim if space == no_tote and is_sizes(sizes) { not result }
+
+  is_clear(space -% sizes, bans & marks)
 }
+
+// Whether no lane of what's left has run short, and nothing clashes. The `|` keeps it free of
+// branches, as `and` wouldn't.
+pub inline fn is_clear(left: u64, clashes: u64) -> Bool {
+  claim result == (is_space(left) and clashes == 0)
+
+  (shortfall(left) | clashes) == 0
+}
+
+// Returns the guards that have been borrowed.
+inline fn shortfall(left: u64) -> u64 { ~left & guards }
 
 // Returns the space that's left once sizes that fit have been taken from it.
 pub fn subtract(space: u64, sizes: u64) -> u64 {

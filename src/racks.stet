@@ -7,7 +7,7 @@
 // As in the fit test, a lane of space that runs short borrows its guard, and adding sizes to it can
 // pay that back. That's why the arithmetic on those words wraps.
 
-import ./lanes { guards }
+import ./lanes { no_tote }
 import ./layout { Layout, Piece }
 
 const width = 8
@@ -40,9 +40,9 @@ data Row {
 // `spaces` and `bans` are what the packed items leave, and `free` is the space that the pieces then
 // leave. They're in the rows from `start` to `end`. `quotes` are from the last survey.
 data Rack {
-  spaces: Words = [~guards; width],  // With its guards clear, a column with no tote fits nothing.
+  spaces: Words = [no_tote; width],
   bans: Words = [0; width],
-  free: Words = [~guards; width],
+  free: Words = [no_tote; width],
   quotes: Words = [0; width],
   counts: [Size; width] = [0; width],
   start: Size = 0,
@@ -130,7 +130,7 @@ inline fn Racks.set(edit self, slot: Size, entry: Entry) {
 }
 
 inline fn fits(space: u64, bans: u64, entry: Entry) -> Bool {
-  (lanes.shortfall(space, entry.sizes) | (bans & entry.marks)) == 0
+  lanes.fits(space, bans, entry.sizes, entry.marks)
 }
 
 // The low bits of a quote, which are enough for any slot.
@@ -141,6 +141,13 @@ inline fn Racks.slot_bits(self) -> u64 {
 // Quotes for the entry in every tote. This is the search's hot loop. It only looks for the first
 // piece that's pushed out of each, so that no row has to wait for the test of the row before.
 pub inline fn Racks.survey(edit self, entry: Entry) -> Survey {
+  // A tote whose packed items don't pass the fit test with the entry is never offered.
+  claim every rack in @racks {
+    every k in 0..width {
+      fits(rack.spaces[k], rack.bans[k], entry) or rack.quotes[k] == infinite
+    }
+  }
+
   bans = entry.marks.rotate_left(32)
   rank_bits = ~@slot_bits()
   var best = [infinite; width], second_best = [infinite; width]
@@ -154,7 +161,7 @@ pub inline fn Racks.survey(edit self, entry: Entry) -> Survey {
       first_slot = u64(rack.start + height) * width
       for k in 0..width {
         clash = bans & row.marks[k]
-        is_out = (clash | (~space[k] & guards)) != 0
+        is_out = not lanes.is_clear(space[k], clash)
         quotes[k] = if is_out { (row.ranks[k] & rank_bits) | first_slot } else { quotes[k] }
         freed[k] = if is_out { row.sizes[k] } else { freed[k] }
         clashes_below[k] = if is_out { clashes[k] } else { clashes_below[k] }
@@ -165,7 +172,7 @@ pub inline fn Racks.survey(edit self, entry: Entry) -> Survey {
 
     lowest_ranks = @rows[rack.start].ranks
     for k in 0..width {
-      is_alone = (clashes_below[k] | (~((rack.free[k] -% entry.sizes) +% freed[k]) & guards)) == 0
+      is_alone = lanes.is_clear((rack.free[k] -% entry.sizes) +% freed[k], clashes_below[k])
       several = under_sum(quotes[k] & rank_bits, lowest_ranks[k]) & rank_bits
       alone = if quotes[k] == 0 { 0 } else { quotes[k] | u64(k) }
       admitted_quote = if is_alone { alone } else { several }
