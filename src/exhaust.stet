@@ -30,8 +30,8 @@ type Puzzle {
   marks: [[u64; 8]; max_parcels / 8] = [[0; 8]; max_parcels / 8],
   counts: [Count; max_parcels] = [0; max_parcels],
   fit_later: [u64; max_totes] = [0; max_totes],
-}
-  claim @parcels.size <= max_parcels and every at, parcel in @parcels {
+} where parcels.size <= max_parcels
+  claim every at, parcel in @parcels {
     @sizes[at / 8][at % 8] == parcel.sizes and @marks[at / 8][at % 8] == parcel.marks
   }
 
