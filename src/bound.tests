@@ -1,3 +1,4 @@
+import random
 import ./puzzles { empty_rooms, parcel, room_after }
 
 fn is_ruled_out(rooms: [Room], parcels: [Parcel]) -> Bool {
@@ -43,4 +44,12 @@ test "nothing that can fit is ruled out, whatever the budget" (seed: u32, limit:
 
 test "too many undecided totes rule nothing out" {
   expect not is_ruled_out(empty_rooms(max_undecided + 1), [food(1), bleach(1)])
+}
+
+test "a large puzzle that can be solved isn't ruled out" (seed: u32) {
+  var rng = random.new(seed)
+  for _ in 0..30 {
+    (rooms, parcels) = puzzles.draw_solvable(edit rng)
+    expect not is_ruled_out(rooms, parcels)
+  }
 }

@@ -1,3 +1,4 @@
+import random
 import ./puzzles { empty_rooms, parcel, room_after }
 
 fn is_ruled_out(rooms: [Room], parcels: [Parcel], limit: Int = 1_000_000) -> Bool {
@@ -25,4 +26,14 @@ test "a small puzzle is ruled out exactly when it can't fit" (seed: u32) {
 test "nothing is ruled out because the budget ran out" (seed: u32, limit: u8) {
   (rooms, parcels) = puzzles.draw(seed)
   if is_ruled_out(rooms, parcels, limit) { expect not puzzles.can_fit(rooms, parcels) }
+}
+
+test "a large puzzle that can be solved isn't ruled out" (seed: u32) {
+  var rng = random.new(seed)
+  for _ in 0..30 {
+    (rooms, parcels) = puzzles.draw_solvable(edit rng)
+
+    // Looking for forced moves takes the first part of the budget.
+    expect not is_ruled_out(rooms, parcels, 3 * rooms.size * parcels.size + 30_000)
+  }
 }
