@@ -4,8 +4,11 @@
 // room than there was to spare. That's quick when there's little to spare, which is just when a
 // search fails.
 
+part exhaust_proof
+
 import ../fit { Parcel, Room }
 import ./lanes { Count, Lane }
+import ./packing { can_fit, can_start, minus, put }
 
 // A set of parcels is one word, so only this many of the largest are tried. If they can't fit, nor
 // can all of them.
@@ -32,12 +35,17 @@ type Puzzle {
   fit_later: [u64; max_totes] = [0; max_totes],
 } where parcels.size <= max_parcels
   claim every at, parcel in @parcels {
-    @sizes[at / 8][at % 8] == parcel.sizes and @marks[at / 8][at % 8] == parcel.marks
+    @sizes[at / 8][at % 8] == parcel.sizes
+      and @marks[at / 8][at % 8] == parcel.marks
+      and @counts[at] == lanes.get(parcel.sizes, @lane)
   }
 
 // `budget` limits the work, and the answer is false if it runs out.
 pub fn rules_out(take rooms: List<Room>, take parcels: List<Parcel>, edit budget: Int) -> Bool {
+  claim if result { not can_fit(old rooms, old parcels) }
+
   loop {
+    invariant if can_fit(old rooms, old parcels) { can_fit(rooms, parcels) }
     decreases budget
 
     before = rooms.size + parcels.size
@@ -59,10 +67,21 @@ pub fn rules_out(take rooms: List<Room>, take parcels: List<Parcel>, edit budget
 // Places each parcel that has only one choice, where rooms that are alike count as one. Returns
 // false if a parcel has none.
 fn place_forced(edit rooms: [Room], edit parcels: List<Parcel>) -> Bool {
+  claim if can_fit(old rooms, old parcels) { result and can_fit(rooms, parcels) }
+
   for index in reverse 0..parcels.size {
+    invariant if can_fit(old rooms, old parcels) { can_fit(rooms, parcels) }
+
     parcel = parcels[index]
+    proof packing.each_has_a_room(rooms, parcels)
     at = rooms.find_where(room => room.fits(parcel)) else return false
     if rooms[at + 1..].any(room => room.fits(parcel) and room != rooms[at]) { continue }
+    proof packing.one_choice(rooms, parcels, parcel, at)
+    proof packing.fewer_fit(
+      put(rooms, at, parcel),
+      parcels.swap_removed(index),
+      minus(parcels, parcel),
+    )
     rooms[at] = rooms[at].after(parcel) else panic("it has just been found to fit")
     _ = parcels.swap_remove(index)
   }
@@ -72,10 +91,18 @@ fn place_forced(edit rooms: [Room], edit parcels: List<Parcel>) -> Bool {
 
 // Removes each room that can take all the parcels that fit it at once, along with those parcels.
 fn fill_uncontested(edit rooms: List<Room>, edit parcels: List<Parcel>) {
+  claim if can_fit(old rooms, old parcels) { can_fit(rooms, parcels) }
+
   for at in reverse 0..rooms.size {
+    invariant if can_fit(old rooms, old parcels) { can_fit(rooms, parcels) }
+
     if takes_all(rooms[at], parcels) {
+      spec all_rooms = rooms
+      spec all_parcels = parcels
       room = rooms.swap_remove(at)
       parcels.retain(parcel => not room.fits(parcel))
+      proof packing.fewer_fit(all_rooms, parcels, all_parcels)
+      proof packing.other_rooms_do(all_rooms, rooms, parcels)
     }
   }
 }
@@ -90,10 +117,15 @@ fn takes_all(room: Room, parcels: [Parcel]) -> Bool {
 }
 
 fn Puzzle.new(take rooms: List<Room>, take parcels: List<Parcel>) -> Puzzle {
+  claim result.knows_what_fits_later()
+  claim if can_fit(old rooms, old parcels) { can_fit(result.rooms, result.parcels) }
+
   lane = tightest_lane(rooms, parcels)
   rooms.sort_by(room => lanes.get(room.space, lane))
   parcels.sort_by(parcel => -lanes.get(parcel.sizes, lane))
   parcels.truncate(max_parcels)
+  proof packing.fewer_fit(old rooms, parcels, old parcels)
+  proof packing.other_rooms_do(old rooms, rooms, parcels)
   var puzzle = Puzzle { lane, rooms, parcels }
   for at, parcel in puzzle.parcels {
     puzzle.sizes[at / 8][at % 8] = parcel.sizes
@@ -102,6 +134,8 @@ fn Puzzle.new(take rooms: List<Room>, take parcels: List<Parcel>) -> Puzzle {
   }
 
   for at in reverse 1..puzzle.rooms.size {
+    invariant every done in at - 1..puzzle.rooms.size { puzzle.knows_what_fits_after(done) }
+
     puzzle.fit_later[at - 1] = puzzle.fit_later[at] | puzzle.fitting(puzzle.rooms[at])
   }
 
@@ -144,8 +178,14 @@ inline fn Puzzle.fitting(self, room: Room) -> u64 {
 }
 
 inline fn Puzzle.total(self, parcels: u64) -> Int {
+  claim if @has_only_parcels(parcels) { result == packing.needed(picked(@parcels, parcels), @lane) }
+
   var total = 0
   for k in 0..max_parcels {
+    invariant if @has_only_parcels(parcels) {
+      total == packing.needed(picked(@parcels[..min(k, @parcels.size)], parcels), @lane)
+    }
+
     total += if ((parcels >> k) & 1) == 1 { @counts[k] } else { 0 }
   }
 
@@ -153,8 +193,16 @@ inline fn Puzzle.total(self, parcels: u64) -> Int {
 }
 
 fn Puzzle.can_fit_largest(self, count: Size, edit budget: Int) -> Bool {
+  proved require @knows_what_fits_later()
+  claim if can_fit(@rooms, @parcels) { result }
+
   largest = u64.max_value() >> (max_parcels - min(count, @parcels.size))
   spare = @rooms.sum(room => lanes.get(room.space, @lane)) - @total(largest)
+  prove @has_only_parcels(largest)
+  proof picks_are_among(@parcels, largest)
+  proof packing.fewer_fit(@rooms, picked(@parcels, largest), @parcels)
+  proof packing.totals_fit(@rooms, picked(@parcels, largest), @lane)
+  prove if @rooms.size > 0 { @rooms_from(0, @rooms[0]) == @rooms }
   spare >= 0 and @can_fill(0, @rooms[0], largest, largest, spare, edit budget)
 }
 
@@ -171,6 +219,8 @@ simd fn Puzzle.can_fill(
   spare: Int,
   edit budget: Int,
 ) -> Bool {
+  proved require @knows_what_fits_later() and @is_state(at, room, unplaced, offered, spare)
+  claim if @can_finish(at, room, unplaced) { result }
   claim terminates
   claim budget <= old budget
   decreases budget
@@ -179,11 +229,14 @@ simd fn Puzzle.can_fill(
   if unplaced == 0 or budget <= 0 { return true }
   fitting = @fitting(room) & unplaced
   var choices = offered & fitting
+  proof narrows_to_fitting(self, at, room, unplaced, offered, spare, fitting)
+  proof barred_go_later(self, at, room, unplaced, choices, spare)
   if (unplaced & ~choices & ~@fit_later[at]) != 0 { return false }
 
   // It's never better to leave out a parcel that fits, so only a full tote leads to the next.
   free = lanes.get(room.space, @lane)
   if fitting == 0 {
+    proof moves_on(self, at, room, unplaced, spare)
     return free <= spare
       and @can_fill(at + 1, @rooms[at + 1], unplaced, unplaced, spare - free, edit budget)
   }
@@ -192,16 +245,22 @@ simd fn Puzzle.can_fill(
   is_like_the_rest = room == @rooms[at] and @rooms[at + 1..].all(later => later == room)
   var least_waste = free - @total(choices)
   while choices != 0 and least_waste <= spare {
+    invariant @is_state(at, room, unplaced, choices, spare) and (choices & ~fitting) == 0
+    invariant least_waste == free - packing.needed(picked(@parcels, choices), @lane)
     decreases choices
 
     index = choices.trailing_zeros()
     chosen = u64(1) << index
+    proof tries_one(self, at, room, unplaced, choices, spare, index)
     choices &= choices - 1
     rest = room.after(@parcels[index]) else panic("it has just been found to fit")
     if @can_fill(at, rest, unplaced & ~chosen, choices, spare, edit budget) { return true }
+    proof barred_go_later(self, at, room, unplaced, choices, spare)
     if is_like_the_rest or (chosen & @fit_later[at]) == 0 { return false }
     least_waste += @counts[index]
   }
 
+  proof barred_go_later(self, at, room, unplaced, choices, spare)
+  proof needs_a_choice(self, at, room, unplaced, choices, spare, fitting.trailing_zeros())
   false
 }
