@@ -6,7 +6,11 @@
 //
 // Wherever this simplifies, it makes the parcels easier to fit, so a `true` is always right.
 
+part bound_proof
+
 import ../fit { Parcel, Room }
+import ./lanes { Lane }
+import ./packing { can_fit, put }
 
 // Past these, the work would seldom pay. They never change a plan.
 const max_classes = 32
@@ -27,16 +31,64 @@ data Undecided { allowed: Classes, room: Room }
 
 // `budget` limits the work, and the answer is false if it runs out.
 pub fn rules_out(rooms: [Room], parcels: [Parcel], edit budget: Int) -> Bool {
+  claim if result { not can_fit(rooms, parcels) }
+
   classes = classify(parcels)
   mixes = largest_mixes(classes) else return false
   var groups = groups_to_watch(classes, mixes), undecided = List<Undecided>()
-  for room in rooms {
+
+  // If the parcels do fit, then that way of fitting them picks a mix for each undecided tote.
+  spec used = classes_used(classes, rooms, parcels)
+  spec var picks = List<Pick>()
+  proof uses_enough_room(classes, rooms, parcels)
+  for at, room in rooms {
+    invariant if can_fit(rooms, parcels) {
+      are_picks_for(picks, undecided, mixes) and every group in groups {
+        every lane in 0..4 {
+          lost(picks, mixes, group.classes, lane) + reach(rooms[..at], used, group.classes, lane)
+            <= group.spare[lane] + demand(classes, group.classes, lane)
+        }
+      }
+    }
+
     allowed = classes_allowed(classes, room.bans)
+    spec before = groups
     for edit group in groups {
       if (group.classes & allowed) != 0 { add(edit group.spare, room.counts(), 1) }
     }
 
-    if mixes.all(mix => (allowed & ~mix) != 0) { undecided.push(Undecided { allowed, room }) }
+    prove is_shifted(before, groups, Undecided { allowed, room }, 0, 1)
+    spec pick = Pick { tote: Undecided { allowed, room }, mix: mix_for(mixes, used[at], allowed) }
+    prove every group in groups {
+      every lane in 0..4 {
+        reach(rooms[..at + 1], used, group.classes, lane)
+            - reach(rooms[..at], used, group.classes, lane)
+            + (if is_within(used[at], mixes.get(pick.mix) else 0) {
+              loss(pick.tote, kept_by(pick, mixes), group.classes, lane)
+            } else {
+              0
+            })
+          <= loss(pick.tote, 0, group.classes, lane)
+      }
+    } by {
+      used_room_is_kept(used[at], allowed, mixes.get(pick.mix) else 0, group.classes)
+    }
+
+    if mixes.all(mix => (allowed & ~mix) != 0) {
+      spec picks += [pick]
+      proof has_a_mix(classes, mixes, used[at], allowed)
+      undecided.push(Undecided { allowed, room })
+    }
+  }
+
+  prove if can_fit(rooms, parcels) { is_choice(picks, undecided, mixes, groups) } by {
+    prove every group in groups {
+      every lane in 0..4 {
+        demand(classes, group.classes, lane) <= wanted(classes, group.classes, parcels, lane)
+      }
+    } by {
+      demand_is_wanted(classes, parcels, group.classes)
+    }
   }
 
   if groups.any(group => group.is_short()) { return true }
@@ -44,13 +96,21 @@ pub fn rules_out(rooms: [Room], parcels: [Parcel], edit budget: Int) -> Bool {
 
   // Those with the most to lose go first, and those that are alike come together.
   undecided.sort_by(tote => (-tote.allowed.count_ones(), tote.room.space))
+  prove if can_fit(rooms, parcels) { has_choice(undecided, mixes, 0, groups) } by {
+    is_a_choice(picks, undecided, mixes, 0, groups)
+  }
+
   not can_choose(undecided, mixes, 0, edit groups, edit budget)
 }
 
 // The parcels of any further classes are left out.
 fn classify(parcels: [Parcel]) -> List<Class> {
+  claim are_classes_of(result, parcels)
+
   var classes = List<Class>()
-  for parcel in parcels {
+  for done, parcel in parcels {
+    invariant are_classes_of(classes, parcels[..done])
+
     if edit classes.first_where(each => each.marks == parcel.marks) is some(class) {
       add(edit class.sizes, parcel.counts(), 1)
     } else if classes.size < max_classes {
@@ -62,26 +122,45 @@ fn classify(parcels: [Parcel]) -> List<Class> {
 }
 
 fn classes_allowed(classes: [Class], bans: u64) -> Classes {
+  claim every at in 0..max_classes { has(result, at) == is_allowed(classes, at, bans) }
+
   var allowed: Classes = 0
-  for at, class in classes { allowed |= u32((class.marks & bans) == 0) << at }
+  for at, class in classes {
+    invariant every done in 0..max_classes {
+      has(allowed, done) == (done < at and is_allowed(classes, done, bans))
+    }
+
+    allowed |= u32((class.marks & bans) == 0) << at
+  }
+
   allowed
 }
 
 // Any classes that can share a tote are within one of these. Returns none if there are too many.
 fn largest_mixes(classes: [Class]) -> List<Classes>? {
+  claim if result is some(mixes) { cover_all(mixes, classes) }
+
   var mixes: List<Classes> = [classes_allowed(classes, 0)]
+  prove cover_all(mixes, classes) by { one_covers_all(classes, mixes[0]) }
   for at, class in classes {
+    invariant cover_all(mixes, classes)
+
     own: Classes = 1 << at
     friends = classes_allowed(classes, class.marks.rotate_left(32)) | own
 
     // A mix that has both this class and one that it clashes with becomes two.
     for index in reverse 0..mixes.size {
+      invariant cover_all(mixes, classes)
+
       mix = mixes[index]
       if (mix & own) == 0 or (mix & ~friends) == 0 { continue }
+      spec before = mixes
       _ = mixes.swap_remove(index)
       for half in [mix & friends, mix & ~own] {
         if mixes.all(other => (half & ~other) != 0) { mixes.push(half) }
       }
+
+      proof halves_cover(classes, before, mixes, at, mix, friends)
     }
 
     if mixes.size > max_mixes { return none }
@@ -92,6 +171,10 @@ fn largest_mixes(classes: [Class]) -> List<Classes>? {
 
 // The groups that can run short first are those that some set of the mixes all leave out.
 fn groups_to_watch(classes: [Class], mixes: [Classes]) -> List<Group> {
+  claim every group in result {
+    every lane in 0..4 { group.spare[lane] == -demand(classes, group.classes, lane) }
+  }
+
   var groups: List<Group> = [Group(classes, classes_allowed(classes, 0))]
   for mix in mixes {
     for at in 0..groups.size {
@@ -106,12 +189,24 @@ fn groups_to_watch(classes: [Class], mixes: [Classes]) -> List<Group> {
 }
 
 fn Group.new(classes: [Class], members: Classes) -> Group {
+  claim result.classes == members
+  claim every lane in 0..4 { result.spare[lane] == -demand(classes, members, lane) }
+
   var spare = [0; 4]
-  for at, class in classes { add(edit spare, class.sizes, -Int((members >> at) & 1)) }
+  for at, class in classes {
+    invariant every lane in 0..4 { spare[lane] == -demand(classes[..at], members, lane) }
+
+    add(edit spare, class.sizes, -Int((members >> at) & 1))
+  }
+
   Group { classes: members, spare }
 }
 
-fn Group.is_short(self) -> Bool { (@spare[0] | @spare[1] | @spare[2] | @spare[3]) < 0 }
+fn Group.is_short(self) -> Bool {
+  claim result == any lane in 0..4 { @spare[lane] < 0 }
+
+  (@spare[0] | @spare[1] | @spare[2] | @spare[3]) < 0
+}
 
 // Whether the totes can each take a mix and leave no group short, or else the budget has run out.
 // Totes that are alike take their mixes in order, so the first only tries those from `first_mix`
@@ -124,12 +219,22 @@ fn can_choose(
   edit groups: [Group],
   edit budget: Int,
 ) -> Bool {
+  claim if not result {
+    groups == old groups and not has_choice(totes, mixes, first_mix, old groups)
+  }
+
   claim terminates
 
   tote = totes.first() else return true
   is_next_alike = totes.get(1) is some(next) and next == tote
   for at in first_mix..mixes.size {
+    invariant groups == old groups
+    invariant if has_choice(totes, mixes, first_mix, groups) {
+      has_choice(totes, mixes, at, groups)
+    }
+
     kept = mixes[at] & tote.allowed
+    proof skips_mix(totes, mixes, at, groups)
     if kept == 0 { continue }
     budget -= groups.size
     if budget <= 0 { return true }
@@ -145,8 +250,11 @@ fn can_choose(
       return true
     }
 
+    proof tries_mix(totes, mixes, at, old groups, groups)
     _ = shift_room(edit groups, tote, kept, 1)
   }
+
+  proof runs_out(totes, mixes, max(first_mix, mixes.size), groups)
 
   false
 }
@@ -154,6 +262,9 @@ fn can_choose(
 // Takes a tote's room from the groups that it shuts out, or with a `sign` of 1 gives it back.
 // Returns whether they all have enough.
 fn shift_room(edit groups: [Group], tote: Undecided, kept: Classes, sign: Int) -> Bool {
+  claim is_shifted(old groups, groups, tote, kept, sign)
+  claim result or any group in groups { group.is_short() }
+
   var has_enough = true
   for edit group in groups {
     if (group.classes & tote.allowed) != 0 and (group.classes & kept) == 0 {
@@ -166,5 +277,7 @@ fn shift_room(edit groups: [Group], tote: Undecided, kept: Classes, sign: Int) -
 }
 
 inline fn add(edit totals: [Int; 4], counts: [Int; 4], sign: Int) {
+  claim every lane in 0..4 { totals[lane] == old totals[lane] + sign * counts[lane] }
+
   for lane in 0..4 { totals[lane] += sign * counts[lane] }
 }
