@@ -3,6 +3,8 @@
 part layout_proof
 
 import ../fit { Parcel, Room }
+import ./lanes { Lane }
+import ./packing { free_in, needed }
 
 // An item that's free to move. The higher its priority, the harder it is to find room for.
 pub data Piece { id: Size, parcel: Parcel, priority: F64 = 0.0 }
@@ -70,6 +72,12 @@ pub spec fn Layout.holds(self, key: Key) -> Bool {
 
 pub spec fn Layout.holds_id(self, id: Int) -> Bool {
   any each in @placed { each.piece.id == id }
+}
+
+// Whether any arrangement at all gets these pieces into its totes, along with those that it has.
+pub spec fn Layout.could_take(self, pieces: [Piece]) -> Bool {
+  parcels = @placed.map(each => each.piece.parcel) + pieces.map(piece => piece.parcel)
+  packing.can_fit(@totes.map(tote => tote.base), parcels)
 }
 
 // The layout starts with no pieces, and with memory for `expected` of them.

@@ -41,3 +41,32 @@ proof fn positions_differ(ranks: [u64], a: Int, b: Int) {
   prove count_ahead(ranks, b)
     == start.count(r => r >= y) + Int(x >= y) + middle.count(r => r >= y) + end.count(r => r > y)
 }
+
+// However the pieces are moved about, they leave the same room in all.
+pub proof fn needs_total_room(draft: Layout, pieces: [Piece], lane: Lane) {
+  claim if draft.could_take(pieces) {
+    needed(pieces.map(piece => piece.parcel), lane) <= free_in(draft.rooms, lane)
+  }
+
+  bases = draft.totes.map(tote => tote.base)
+  parcels = draft.placed.map(each => each.piece.parcel) + pieces.map(piece => piece.parcel)
+  packing.totals_fit(bases, parcels, lane)
+  rooms_add_up(bases, draft.placed, draft.rooms, lane)
+}
+
+proof fn rooms_add_up(bases: [Room], placed: [Placed], rooms: [Room], lane: Lane) {
+  require rooms.size == bases.size, every each in placed { each.at < bases.size }
+  require every at, base in bases { room_left(base, placed, at) == rooms[at] }
+  claim free_in(rooms, lane) + needed(placed.map(each => each.piece.parcel), lane)
+    == free_in(bases, lane)
+  decreases placed.size
+
+  if placed.last() is some(last) {
+    earlier = placed[..placed.size - 1]
+    if room_left(bases[last.at], earlier, last.at) is some(room) {
+      rooms_add_up(bases, earlier, rooms.with_item_at(last.at, room), lane)
+    }
+  } else {
+    prove rooms == bases
+  }
+}

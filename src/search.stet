@@ -10,6 +10,7 @@ import ../fit { Parcel, Room }
 import ./bound
 import ./exhaust
 import ./layout { Key, Layout, Piece, has_piece }
+import ./packing
 import ./trial { Trial }
 
 // Most squeezes that succeed take less effort than this, so it comes before the costlier check.
@@ -187,6 +188,8 @@ fn Search.squeeze_in(
     draft.holds(key) == ((old draft).holds(key) or (result is :placed and has_piece(pieces, key)))
   }
 
+  claim if result is :hopeless { is_beyond(old draft, pieces, later) }
+
   if allowance <= 0 { return :failed }
   stop_at = @effort - allowance
   @effort -= draft.totes.size
@@ -216,12 +219,22 @@ fn Search.is_hopeless(
   later: [Piece]?,
   exhaust_limit: Int,
 ) -> Bool {
+  claim if result { is_beyond(draft, pieces, later) }
+
   others = later else return false
   @rules_out(draft, pieces, exhaust_limit)
     and others.all(other => @rules_out(draft, [other], exhaust_limit))
 }
 
+spec fn is_beyond(draft: Layout, pieces: [Piece], later: [Piece]?) -> Bool {
+  not draft.could_take(pieces)
+    and later is some(others)
+    and every other in others { not draft.could_take([other]) }
+}
+
 fn Search.rules_out(edit self, draft: Layout, pieces: [Piece], exhaust_limit: Int) -> Bool {
+  claim if result { not draft.could_take(pieces) }
+
   @check_budget -= draft.totes.size + draft.placed.size
   if @check_budget <= 0 { return false }
   var parcels = List<Parcel>()
@@ -241,6 +254,17 @@ fn Search.rules_out(edit self, draft: Layout, pieces: [Piece], exhaust_limit: In
 
 // Whether the totes have enough free space between them. If not, there's no point in searching.
 fn has_total_room(draft: Layout, pieces: [Piece]) -> Bool {
+  claim if draft.could_take(pieces) { result }
+
+  prove every lane in 0..4 {
+    if draft.could_take(pieces) {
+      pieces.sum(piece => piece.parcel.counts()[lane])
+        <= draft.rooms.sum(room => room.counts()[lane])
+    }
+  } by {
+    layout.needs_total_room(draft, pieces, lane)
+  }
+
   [0, 1, 2, 3].all(lane => {
     needed = pieces.sum(piece => piece.parcel.counts()[lane])
     needed <= draft.rooms.sum(room => room.counts()[lane])
