@@ -281,7 +281,6 @@ pub fn Plan.contents(self, tote: Size) -> List<Size> {
 
   ids = @ids_where(place => place.tote() == tote)
   proof fewer_are_safe(@items, ids.map(id => Int(id)), ids_in(@places, tote), @cart.limits)
-  prove ids.map(id => @items[id]) == items_at(@items, ids.map(id => Int(id)))
   ids
 }
 
@@ -364,7 +363,6 @@ fn Plan.tote_with_room(self, item: Item, numbers: [Size], home: Size?) -> Size? 
 
   scale = Scale(@cart.limits)
   var rooms = List.filled(numbers.size, scale.empty_room())
-  proof fit.starts_empty(scale)
   for id, place in @places {
     invariant rooms.size == numbers.size and every at, room in rooms {
       scale.has_let_in(room, items_in(@items, @places[..id], numbers[at]))
@@ -460,7 +458,6 @@ fn Plan.draft(self, numbers: [Size], first_id: Size) -> (Layout, List<Piece>) {
   var in_use = numbers.map(number => Tote { number, has_packed: false, base: empty })
   var loose = List<Piece>()
   loose.reserve(@places.size)
-  proof fit.starts_empty(scale)
   for id, place in @places {
     invariant in_use.size == numbers.size and every at, tote in in_use {
       tote.number == numbers[at]
@@ -470,7 +467,6 @@ fn Plan.draft(self, numbers: [Size], first_id: Size) -> (Layout, List<Piece>) {
     }
 
     invariant every key: Key { has_piece(loose, key) == (key.id < id and @has_key(key)) }
-    invariant loose.count(piece => piece.id >= first_id) <= max(id - first_id, 0)
 
     match place {
       :packed(tote) => {
@@ -486,7 +482,6 @@ fn Plan.draft(self, numbers: [Size], first_id: Size) -> (Layout, List<Piece>) {
 
   prove loose.map(piece => piece.id).count(id => id >= first_id) <= max(@places.size - first_id, 0)
   layout.rank(edit loose, empty)
-  prove loose.count(piece => piece.id >= first_id) <= max(@places.size - first_id, 0)
   prove every at in 0..numbers.size { at <= numbers[at] }
   var draft = Layout(empty, @cart.totes, in_use, loose.size)
   for done, piece in loose {

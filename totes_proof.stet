@@ -71,7 +71,6 @@ proof fn fewer_add_up_to_less(items: [Item], few: [Int], many: [Int], amount: fn
   if few.last() is some(last) and many.find(last) is some(at) {
     fewer_add_up_to_less(items, few[..few.size - 1], many.without(at), amount)
     prove items_at(items, many.without(at)) == items_at(items, many).without(at)
-    prove items_at(items, few) == items_at(items, few[..few.size - 1]) + [items[last]]
   }
 }
 
@@ -135,7 +134,6 @@ proof fn stays_safe(plan: Plan, items: [Item], places: [Place]) {
   prove every tote: Size {
     goods.is_safe(items_in(items, places, tote), plan.cart.limits)
   } by {
-    prove items_at(items, ids_in(plan.places, tote)) == items_in(plan.items, plan.places, tote)
     fewer_are_safe(items, ids_in(places, tote), ids_in(plan.places, tote), plan.cart.limits)
   }
 }
@@ -184,7 +182,6 @@ proof fn pieces_are_let_in(plan: Plan, base: Room, first: [Int], placed: [Placed
       last.piece.parcel,
       plan.items[last.piece.id],
     )
-    prove items_at(plan.items, first + placed_in(placed, at)) == held + [plan.items[last.piece.id]]
   }
 }
 
@@ -203,9 +200,7 @@ proof fn drafted_tote_is_safe(plan: Plan, draft: Layout, places: [Place], number
 
   if draft.totes.find_where(tote => tote.number == number) is some(at) {
     packed = packed_in(plan.places, number)
-    fit.starts_empty(Scale(plan.cart.limits))
     prove draft.totes[at].has_packed or packed.size == 0
-    prove every each in draft.placed { draft.holds(each.piece.key()) }
     pieces_are_let_in(plan, draft.totes[at].base, packed, draft.placed, at)
     fewer_are_safe(
       plan.items,
@@ -213,7 +208,5 @@ proof fn drafted_tote_is_safe(plan: Plan, draft: Layout, places: [Place], number
       packed + placed_in(draft.placed, at),
       plan.cart.limits,
     )
-  } else {
-    prove ids_in(places, number).size == 0
   }
 }

@@ -86,8 +86,6 @@ pub fn rules_out(rooms: [Room], parcels: [Parcel], edit budget: Int) -> Bool {
       every lane in 0..4 {
         demand(classes, group.classes, lane) <= wanted(classes, group.classes, parcels, lane)
       }
-    } by {
-      demand_is_wanted(classes, parcels, group.classes)
     }
   }
 
@@ -96,10 +94,9 @@ pub fn rules_out(rooms: [Room], parcels: [Parcel], edit budget: Int) -> Bool {
 
   // Those with the most to lose go first, and those that are alike come together.
   undecided.sort_by(tote => (-tote.allowed.count_ones(), tote.room.space))
-  prove if can_fit(rooms, parcels) { has_choice(undecided, mixes, 0, groups) } by {
-    is_a_choice(picks, undecided, mixes, 0, groups)
-  }
 
+  // The picks are still a choice, in whatever order the totes come.
+  prove if can_fit(rooms, parcels) { has_choice(undecided, mixes, 0, groups) }
   not can_choose(undecided, mixes, 0, edit groups, edit budget)
 }
 
@@ -125,14 +122,7 @@ fn classes_allowed(classes: [Class], bans: u64) -> Classes {
   claim every at in 0..max_classes { has(result, at) == is_allowed(classes, at, bans) }
 
   var allowed: Classes = 0
-  for at, class in classes {
-    invariant every done in 0..max_classes {
-      has(allowed, done) == (done < at and is_allowed(classes, done, bans))
-    }
-
-    allowed |= u32((class.marks & bans) == 0) << at
-  }
-
+  for at, class in classes { allowed |= u32((class.marks & bans) == 0) << at }
   allowed
 }
 
@@ -141,7 +131,6 @@ fn largest_mixes(classes: [Class]) -> List<Classes>? {
   claim if result is some(mixes) { cover_all(mixes, classes) }
 
   var mixes: List<Classes> = [classes_allowed(classes, 0)]
-  prove cover_all(mixes, classes) by { one_covers_all(classes, mixes[0]) }
   for at, class in classes {
     invariant cover_all(mixes, classes)
 
@@ -150,8 +139,6 @@ fn largest_mixes(classes: [Class]) -> List<Classes>? {
 
     // A mix that has both this class and one that it clashes with becomes two.
     for index in reverse 0..mixes.size {
-      invariant cover_all(mixes, classes)
-
       mix = mixes[index]
       if (mix & own) == 0 or (mix & ~friends) == 0 { continue }
       spec before = mixes
@@ -193,12 +180,7 @@ fn Group.new(classes: [Class], members: Classes) -> Group {
   claim every lane in 0..4 { result.spare[lane] == -demand(classes, members, lane) }
 
   var spare = [0; 4]
-  for at, class in classes {
-    invariant every lane in 0..4 { spare[lane] == -demand(classes[..at], members, lane) }
-
-    add(edit spare, class.sizes, -Int((members >> at) & 1))
-  }
-
+  for at, class in classes { add(edit spare, class.sizes, -Int((members >> at) & 1)) }
   Group { classes: members, spare }
 }
 
@@ -234,7 +216,6 @@ fn can_choose(
     }
 
     kept = mixes[at] & tote.allowed
-    proof skips_mix(totes, mixes, at, groups)
     if kept == 0 { continue }
     budget -= groups.size
     if budget <= 0 { return true }
@@ -253,8 +234,6 @@ fn can_choose(
     proof tries_mix(totes, mixes, at, old groups, groups)
     _ = shift_room(edit groups, tote, kept, 1)
   }
-
-  proof runs_out(totes, mixes, max(first_mix, mixes.size), groups)
 
   false
 }

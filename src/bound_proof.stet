@@ -42,17 +42,6 @@ spec fn wanted(classes: [Class], members: Classes, parcels: [Parcel], lane: Lane
     + if has(members, at) { size_marked(parcels, last.marks, lane) } else { 0 }
 }
 
-proof fn demand_is_wanted(classes: [Class], parcels: [Parcel], members: Classes) {
-  require are_classes_of(classes, parcels)
-  claim every lane in 0..4 {
-    demand(classes, members, lane) <= wanted(classes, members, parcels, lane)
-  }
-
-  if classes.size > 0 {
-    demand_is_wanted(classes[..classes.size - 1], parcels, members)
-  }
-}
-
 // Mixes
 
 spec fn can_mix(classes: [Class], set: Classes) -> Bool {
@@ -78,20 +67,6 @@ spec fn cover_all(mixes: [Classes], classes: [Class]) -> Bool {
 proof fn within_by_bits(set: Classes, mix: Classes) {
   claim is_within(set, mix) == every at in 0..max_classes {
     if has(set, at) { has(mix, at) }
-  }
-
-  outside = set & ~mix
-  prove outside == 0 or has(outside, outside.trailing_zeros())
-}
-
-proof fn one_covers_all(classes: [Class], all: Classes) {
-  require every at in 0..max_classes { has(all, at) == is_allowed(classes, at, 0) }
-  claim cover_all([all], classes)
-
-  prove every set: Classes {
-    if can_mix(classes, set) { is_within(set, all) }
-  } by {
-    within_by_bits(set, all)
   }
 }
 
@@ -223,12 +198,8 @@ proof fn uses_enough_room(classes: [Class], rooms: [Room], parcels: [Parcel]) {
     } by {
       one_more_wanted(classes, members, rest, last, own, lane)
       one_more_reached(rooms, next, used, before, at, members, lane)
-      prove rest + [last] == parcels
       prove used == before.with_item_at(at, before[at] | own)
       prove ((used[at] & members) != 0) == ((before[at] & members) != 0 or (own & members) != 0)
-      prove lanes.get(next[at].space, lane) + lanes.get(last.sizes, lane)
-        == lanes.get(rooms[at].space, lane)
-      prove wanted(classes, members, rest, lane) <= reach(next, before, members, lane)
     }
   } else if parcels.size == 0 {
     prove every members: Classes {
@@ -257,10 +228,6 @@ proof fn joins_mix(classes: [Class], room: Room, parcel: Parcel, set: Classes) {
   claim can_mix(classes, joined)
   claim every at in 0..max_classes {
     if has(joined, at) { is_allowed(classes, at, room.bans) }
-  }
-
-  prove every at in 0..max_classes {
-    has(joined, at) == (has(set, at) or has(class_of(classes, parcel), at))
   }
 
   prove every at, class in classes {
@@ -298,7 +265,6 @@ proof fn one_more_wanted(
       + if is_member { lanes.get(last.sizes, lane) } else { 0 }
   claim if is_member { (own & members) != 0 }
 
-  prove (rest + [last])[..rest.size] == rest
   if classes.size > 0 {
     one_more_wanted(classes[..classes.size - 1], members, rest, last, own, lane)
   }
@@ -349,11 +315,7 @@ proof fn has_a_mix(classes: [Class], mixes: [Classes], used: Classes, allowed: C
 
   // A tote that uses no class may as well use one that it allows.
   within_by_bits(used, allowed)
-  prove allowed != 0
   set = if used != 0 { used } else { u32(1) << allowed.trailing_zeros() }
-  prove has(allowed, allowed.trailing_zeros())
-  prove used != 0
-    or every class in 0..max_classes { has(set, class) == (class == allowed.trailing_zeros()) }
   prove can_mix(classes, set)
   prove every mix in mixes {
     if is_within(set, mix) { is_within(used, mix) and (mix & allowed) != 0 }
@@ -371,8 +333,6 @@ proof fn used_room_is_kept(used: Classes, allowed: Classes, mix: Classes, member
   claim if (used & members) != 0 {
     (members & allowed) != 0 and if is_within(used, mix) { (members & (mix & allowed)) != 0 }
   }
-
-  within_by_bits(used, allowed)
 }
 
 spec data Pick { tote: Undecided, mix: Int }
@@ -438,28 +398,6 @@ spec fn is_shifted(
   }
 }
 
-proof fn is_a_choice(
-  picks: [Pick],
-  totes: [Undecided],
-  mixes: [Classes],
-  first_mix: Int,
-  groups: [Group],
-) {
-  require is_choice(picks, totes, mixes, groups), starts_from(picks, totes, first_mix)
-  claim has_choice(totes, mixes, first_mix, groups)
-
-  choice = Choice { picks }
-  prove is_choice(choice.picks, totes, mixes, groups)
-    and starts_from(choice.picks, totes, first_mix)
-}
-
-proof fn skips_mix(totes: [Undecided], mixes: [Classes], at: Int, groups: [Group]) {
-  require totes.size > 0, 0 <= at < mixes.size
-  claim if (mixes[at] & totes[0].allowed) == 0 and has_choice(totes, mixes, at, groups) {
-    has_choice(totes, mixes, at + 1, groups)
-  }
-}
-
 // If the first tote can't take the mix at `at`, nor can any that's like it.
 proof fn tries_mix(
   totes: [Undecided],
@@ -485,20 +423,7 @@ proof fn tries_mix(
   } by {
     if choice.picks.find_where(pick => pick.tote == totes[0] and pick.mix == at) is some(index) {
       rest = choice.picks.without(index)
-      prove are_picks_for(rest, totes[1..], mixes)
       prove is_choice(rest, totes[1..], mixes, shifted)
-      is_a_choice(rest, totes[1..], mixes, next_mix, shifted)
     }
-  }
-}
-
-proof fn runs_out(totes: [Undecided], mixes: [Classes], first_mix: Int, groups: [Group]) {
-  require totes.size > 0, first_mix >= mixes.size
-  claim not has_choice(totes, mixes, first_mix, groups)
-
-  prove every choice: Choice {
-    if are_picks_for(choice.picks, totes, mixes) { not starts_from(choice.picks, totes, first_mix) }
-  } by {
-    prove choice.picks.count(pick => pick.tote == totes[0]) > 0
   }
 }

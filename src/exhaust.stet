@@ -94,6 +94,7 @@ fn fill_uncontested(edit rooms: List<Room>, edit parcels: List<Parcel>) {
   claim if can_fit(old rooms, old parcels) { can_fit(rooms, parcels) }
 
   for at in reverse 0..rooms.size {
+    // Setting aside a room with all that it could take never spoils a fit.
     invariant if can_fit(old rooms, old parcels) { can_fit(rooms, parcels) }
 
     if takes_all(rooms[at], parcels) {
@@ -198,11 +199,9 @@ fn Puzzle.can_fit_largest(self, count: Size, edit budget: Int) -> Bool {
 
   largest = u64.max_value() >> (max_parcels - min(count, @parcels.size))
   spare = @rooms.sum(room => lanes.get(room.space, @lane)) - @total(largest)
-  prove @has_only_parcels(largest)
   proof picks_are_among(@parcels, largest)
   proof packing.fewer_fit(@rooms, picked(@parcels, largest), @parcels)
   proof packing.totals_fit(@rooms, picked(@parcels, largest), @lane)
-  prove if @rooms.size > 0 { @rooms_from(0, @rooms[0]) == @rooms }
   spare >= 0 and @can_fill(0, @rooms[0], largest, largest, spare, edit budget)
 }
 
@@ -229,7 +228,6 @@ simd fn Puzzle.can_fill(
   if unplaced == 0 or budget <= 0 { return true }
   fitting = @fitting(room) & unplaced
   var choices = offered & fitting
-  proof narrows_to_fitting(self, at, room, unplaced, offered, spare, fitting)
   proof barred_go_later(self, at, room, unplaced, choices, spare)
   if (unplaced & ~choices & ~@fit_later[at]) != 0 { return false }
 

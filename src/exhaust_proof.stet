@@ -101,23 +101,6 @@ proof fn picks_one(parcels: [Parcel], set: u64, index: Int) {
   if parcels.size > 0 { picks_one(parcels[..parcels.size - 1], set, index) }
 }
 
-proof fn narrows_to_fitting(
-  puzzle: Puzzle,
-  at: Size,
-  room: Room,
-  unplaced: u64,
-  offered: u64,
-  spare: Int,
-  fitting: u64,
-) {
-  require puzzle.is_state(at, room, unplaced, offered, spare)
-  require every index, parcel in puzzle.parcels {
-    has(fitting, index) == (has(unplaced, index) and room.fits(parcel))
-  }
-
-  claim puzzle.is_state(at, room, unplaced, offered & fitting, spare)
-}
-
 proof fn barred_go_later(
   puzzle: Puzzle,
   at: Size,
@@ -144,7 +127,6 @@ proof fn barred_go_later(
   if at < max_totes {
     stuck = unplaced & ~choices & ~puzzle.fit_later[at]
     prove every index in 0..max_parcels { not has(stuck, index) }
-    prove stuck == 0 or has(stuck, stuck.trailing_zeros())
   }
 }
 
@@ -162,8 +144,6 @@ proof fn moves_on(puzzle: Puzzle, at: Size, room: Room, unplaced: u64, spare: In
         spare - lanes.get(room.space, puzzle.lane),
       )
   }
-
-  picks_split(puzzle.parcels, 0, 0, 0, puzzle.lane)
 }
 
 // What follows from putting the first of the choices in the tote.

@@ -61,14 +61,9 @@ pub proof fn order_is_free(room: Room, a: Parcel, b: Parcel) {
   clashes_are_mutual(a.marks, b.marks)
   bans_add_up(room.bans, a.marks.rotate_left(32), b.marks)
   bans_add_up(room.bans, b.marks.rotate_left(32), a.marks)
-  prove every lane in 0..4 {
-    lanes.get(a.sizes, lane) + lanes.get(b.sizes, lane) <= lanes.get(room.space, lane)
-  }
-
   prove room.fits(b)
   prove plus(room, b).fits(a)
   prove plus(plus(room, a), b).bans == plus(plus(room, b), a).bans
-  prove plus(plus(room, a), b).space == plus(plus(room, b), a).space
 }
 
 pub proof fn clashes_are_mutual(a: u64, b: u64) {
@@ -123,8 +118,6 @@ pub proof fn puts_commute(rooms: [Room], a_at: Int, a: Parcel, b_at: Int, b: Par
 proof fn last_goes_in(rooms: [Room], rest: [Parcel], last: Parcel, at: Int) {
   require 0 <= at < rooms.size, rooms[at].fits(last), can_fit(put(rooms, at, last), rest)
   claim can_fit(rooms, rest + [last])
-
-  prove (rest + [last])[..rest.size] == rest
 }
 
 // If some parcels fit, so do fewer of them, in any order.
@@ -136,7 +129,6 @@ pub proof fn fewer_fit(rooms: [Room], few: [Parcel], many: [Parcel]) {
   last = few.last() else return
   if not can_fit(rooms, many) { return }
   rest = few[..few.size - 1]
-  prove many.count_of(last) > 0
   any_can_start(rooms, many, last)
   prove every at in 0..rooms.size {
     if can_start(rooms, many, last, at) { can_fit(rooms, few) }
@@ -149,7 +141,6 @@ pub proof fn a_start_is_enough(rooms: [Room], parcels: [Parcel], parcel: Parcel,
   require can_start(rooms, parcels, parcel, at)
   claim can_fit(rooms, parcels)
 
-  last_goes_in(rooms, minus(parcels, parcel), parcel, at)
   fewer_fit(rooms, parcels, minus(parcels, parcel) + [parcel])
 }
 
@@ -168,7 +159,6 @@ pub proof fn other_rooms_do(rooms: [Room], others: [Room], parcels: [Parcel]) {
   prove every at in 0..rooms.size {
     if rooms[at].fits(last) and can_fit(put(rooms, at, last), rest) { can_fit(others, parcels) }
   } by {
-    prove others.count_of(rooms[at]) > 0
     if others.find(rooms[at]) is some(same) {
       other_rooms_do(put(rooms, at, last), put(others, same, last), rest)
     }
@@ -207,12 +197,10 @@ pub proof fn barred_fit_later(room: Room, later: [Room], parcels: [Parcel], barr
 
   last = barred.last() else return
   (rooms, rest) = ([room] + later, barred[..barred.size - 1])
-  prove parcels.count_of(last) > 0
   any_can_start(rooms, parcels, last)
   prove every at in 1..rooms.size {
     if can_start(rooms, parcels, last, at) { can_fit(later, barred) }
   } by {
-    prove put(rooms, at, last) == [room] + put(later, at - 1, last)
     prove every parcel in rest {
       not can_start(put(rooms, at, last), minus(parcels, last), parcel, 0)
     } by {

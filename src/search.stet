@@ -47,7 +47,6 @@ pub fn Search.pack(edit self, edit draft: Layout, take pieces: List<Piece>) {
       stranded.is_empty() and every each in (old pieces)[..done] { draft.holds(each.key()) }
     }
 
-    invariant has_gained_from(old draft, draft, old pieces)
     invariant every each in stranded { has_piece(old pieces, each.key()) }
 
     if not (draft.add_to_first_fit(piece) or draft.add_to_spare_tote(piece)) {
@@ -58,7 +57,6 @@ pub fn Search.pack(edit self, edit draft: Layout, take pieces: List<Piece>) {
   // The easiest go first, and one that turns out to be hopeless leaves some effort for the rest.
   var left_out = List<Piece>(), is_hopeless = false
   for at, piece in reverse stranded {
-    invariant has_gained_from(old draft, draft, old pieces)
     invariant every each in left_out { has_piece(old pieces, each.key()) }
 
     if not is_hopeless {
@@ -73,8 +71,6 @@ pub fn Search.pack(edit self, edit draft: Layout, take pieces: List<Piece>) {
   // A later squeeze may have opened a gap for a piece that had been given up on.
   var has_all = true
   for piece in left_out {
-    invariant has_gained_from(old draft, draft, old pieces)
-
     if not draft.add_to_first_fit(piece) { has_all = false }
   }
 
@@ -104,7 +100,6 @@ pub fn Search.add_all(edit self, edit draft: Layout, pieces: [Piece], home: Size
 
   var rest = List<Piece>()
   for done, piece in pieces {
-    invariant has_gained_from(old draft, draft, pieces)
     invariant every each in rest { has_piece(pieces, each.key()) }
     invariant every each in pieces[..done] {
       draft.holds(each.key()) or has_piece(rest, each.key())

@@ -40,8 +40,6 @@ pub fn Trial.copy_to(self, edit draft: Layout, pieces: [Piece]) {
     invariant has_copied(draft, all, is_copied)
 
     for height in reverse 0..@racks.count(at) {
-      invariant has_copied(draft, all, is_copied)
-
       entry = @racks.entry(at, height)
       draft.add(Piece { ..all[entry.index], priority: entry.priority() }, at)
       is_copied[entry.index] = true
