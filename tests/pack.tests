@@ -45,6 +45,13 @@ test "a swap empties a tote" {
   plain.expect_sound(plan)
 }
 
+test "the totes after one that's emptied close up the gap" {
+  items = by_weight(awkward) + List.filled(3, bleach(1))
+  expect totes.pack(items, cart_of(4), effort: 0).contents(3) == [6, 7, 8]
+  plan = totes.pack(items, cart_of(4))
+  expect plan.totes_in_use() == [0, 1, 2] and plan.left_out() == []
+}
+
 test "a swap gets the last item onto a full cart" {
   expect totes.pack(by_weight(awkward), cart_of(2), effort: 0).left_out() == [5]
   expect totes.pack(by_weight(awkward), cart_of(2)).left_out() == []
