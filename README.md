@@ -66,19 +66,31 @@ These are from one core of an AMD EPYC. A store's day of 2,000 orders, each pack
 A search that spends all of the default effort takes about 1 ms, and the fit test alone runs about 5 billion times a second in a vectorized loop. The first pass takes time in proportion to items times totes, whatever the effort.
 
 ## What's proved and what's tested
-Proved, for every call that returns:
-- The one subtraction gives the same answer as comparing each lane.
-- Whatever the fit test lets into a tote is within all four limits in your own units, despite the rounding, and has no two goods that are incompatible (proved.stet).
-- Every item has exactly one place. Unless it was replaced, it's listed in just one tote or else as left out. `pack` calls an item too big exactly when it's over a limit by itself.
+### Proved
+These hold for every call that returns, with any items, cart and effort. A panic doesn't count as returning, so see what's checked at run time, below.
+
+Of every plan that `pack`, `mark_packed`, `substitute` and `improve` give (totes.stet):
+- No tote is over any of the four limits in your own units, despite the rounding. No tote has two goods that are incompatible. Every tote is one of the cart's.
+- Every item has exactly one place. Unless it was replaced, it's listed once, in one tote or else as left out, and it's called too big exactly when it's over a limit by itself. `totes_in_use` lists just the totes that have items.
 - No call moves or replaces a packed item, and a call that's refused changes nothing.
+- Accepted substitutes all get a tote. In `substitute` and `improve`, every other item that had a tote still has one, though an unpacked one may move.
+- `pack` finds room for all that isn't too big if the cart has a tote for each item. `substitute` gives the right reason when it refuses, and never refuses for lack of room if there's a spare tote for each substitute. That's all that's proved about finding room.
 
-Checked at run time: each item goes through the fit test before it's given a tote. If the search proposed a place that didn't fit, the call would panic.
+Of the fit test (fit.stet, src/lanes.stet):
+- The one subtraction gives the same answer as comparing each lane.
+- Whatever it lets into a tote is within the limits and has no clash, in a search of your own too (proved.stet).
+- The search uses that same code. The exhaustive check's vector loop gives the same answers as `Room.fits`, and the swap search's loop marks a tote as closed to an item that the packed items leave no room for, or clash with. What that loop works out about unpacked items isn't proved.
 
-Only tested, against a plain model in real units:
-- That the search's totes are copied into the plan correctly, and so that a whole plan keeps the limits, keeps goods apart and stays within the cart.
-- That accepted substitutes all get a tote, and that no other item loses its place on the cart.
-- That the search finds room. On small orders it's compared with trying every way.
+Of the early stops (src/bound.stet, src/exhaust.stet and src/search.stet):
+- They never rule out a fit that exists, for any number of totes and items. A fit here is any way at all to get the unpacked items past the fit test, into the totes being tried (`can_fit` in src/packing.stet). So it's in rounded sizes.
 
-Also only tested: that the vector code and the early stops never change a plan. Generated shops are compared step by step with a planner that has neither (tests/reference), and test/day.sh checks a whole day in the built program.
+### Checked at run time
+The moves and swaps themselves (src/racks.stet and `Trial.run`) aren't proved right, so their answer is checked on every call. Each item goes through the fit test before it's given a tote, and none may be missing. If the swaps overfilled a tote, mixed goods that clash or lost an item, the call would panic. The proofs about limits, clashes and keeping a tote rest on those checks.
 
-That the fit test has no branches was checked by reading its x86-64 machine code, and no test guards it.
+### Only tested
+- That every call ends, and none panics. Generated orders and shops are run, and their plans checked against a plain model in real units.
+- That the search finds room on a tighter cart, and uses few totes. On small orders it's compared with trying every way.
+- How totes are numbered, and which one a substitute tries first.
+- That the vector code and the early stops never change a plan. Generated shops are compared step by step with a planner that has neither (tests/reference), and test/day.sh checks a whole day in the built program.
+- That the early stops do stop a hopeless search.
+- That the fit test has no branches. test/branches.sh reads the optimized machine code of `Room.fits`, and of the search's two vector loops. It skips itself on anything but x86-64.
