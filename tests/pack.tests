@@ -93,3 +93,9 @@ test "a search that's shown to be hopeless stops, whatever its effort" {
   plan = totes.pack(items, cart_of(3), effort: 1 << 56)
   expect plan.places == totes.pack(items, cart_of(3), effort: 0).places
 }
+
+test "bleach that can't go on the cart doesn't keep food off it" {
+  items = by_weight(awkward) + List.filled(each(1, 12, 20), bleach(0))
+  plan = totes.pack(items, cart_of(2))
+  expect plan.left_out().all(id => id >= awkward.size)
+}
