@@ -99,3 +99,35 @@ test "bleach that can't go on the cart doesn't keep food off it" {
   plan = totes.pack(items, cart_of(2))
   expect plan.left_out().all(id => id >= awkward.size)
 }
+
+// Returns food that fills this many totes exactly, and that takes a search to get on.
+fn tight_order(edit rng: random.Rng, count: Size) -> List<Item> {
+  loop {
+    var weights = List<Size>()
+    for _ in 0..count {
+      (first, second) = (rng.between(2, 4), rng.between(2, 4))
+      weights.extend([first, second, 10 - first - second])
+    }
+
+    items = by_weight(weights)
+    if not totes.pack(items, cart_of(count), effort: 0).left_out().is_empty() { return items }
+  }
+}
+
+// The extras weigh nothing, but either no tote can take one, or each tote can take just one. The
+// search doesn't promise to find every fit, so these orders are fixed and not generated.
+test "items that have nowhere to go don't stop the search for the others" {
+  var rng = random.new(each(0..12))
+  count = rng.between(2, 4)
+  food = tight_order(edit rng, count)
+  propane = Item { size: Amounts { weight: 0, bulk: 0 }, kinds: 2, avoids: 2 }
+  extras = List.filled_by(rng.below(40), _ => if rng.chance(0.5) { bleach(0) } else { propane })
+  var plan = totes.pack(food + extras, cart_of(count), effort: 0)
+  if each(false, true) {
+    plan.improve(200_000)
+  } else {
+    plan = totes.pack(plan.items, plan.cart, 200_000)
+  }
+
+  expect plan.left_out().all(id => id >= food.size)
+}
