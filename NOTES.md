@@ -20,5 +20,6 @@
 - `pack` numbers totes from 0 with no gaps. After that a tote keeps its number, so emptying one may leave a gap, which the next spare tote fills.
 - A substitute tries the original's tote, then the others in use, then moves and swaps, and last a spare tote.
 - An item that was left out can be substituted. One that's packed can't be, and can't be packed twice.
+- In `pack` and `improve`, each item that needs moves and swaps may spend at least an equal share of a quarter of the effort, however many hopeless items come before it. So those calls may overspend by about that much.
 - An item that has a tote is never left out to make room for another.
 - Room that a substitution frees only goes to left-out items when `improve` is called.

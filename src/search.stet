@@ -19,6 +19,9 @@ const first_try = 8_000
 // That check may take this fraction of the effort that it could save.
 const check_divisor = 32
 
+// The pieces that need a squeeze are sure of this fraction of the effort between them.
+const share_divisor = 4
+
 // `effort` is the number of fit tests that are left. A step that has begun may overdraw it.
 // `check_budget` is a separate budget for showing that squeezes are hopeless.
 pub type Search { effort: Int, check_budget: Int, rng: random.Rng }
@@ -54,13 +57,15 @@ pub fn Search.pack(edit self, edit draft: Layout, take pieces: List<Piece>) {
     }
   }
 
-  // The easiest go first, and one that turns out to be hopeless leaves some effort for the rest.
+  // The easiest go first, and each may spend half of what's left. A dozen hopeless ones would leave
+  // nothing for the rest, so each is also sure of a small share, even if that overdraws the effort.
+  share = @effort / (share_divisor * max(stranded.size, 1))
   var left_out = List<Piece>(), is_hopeless = false
   for at, piece in reverse stranded {
     invariant every each in left_out { has_piece(old pieces, each.key()) }
 
     if not is_hopeless {
-      outcome = @squeeze_in(edit draft, [piece], @effort / 2, stranded[..at])
+      outcome = @squeeze_in(edit draft, [piece], max(@effort / 2, share), stranded[..at])
       if outcome is :placed { continue }
       is_hopeless = outcome is :hopeless
     }
@@ -185,7 +190,8 @@ fn Search.squeeze_in(
 
   claim if result is :hopeless { is_beyond(old draft, pieces, later) }
 
-  if allowance <= 0 { return :failed }
+  // Less than this wouldn't even pay for the copy below.
+  if allowance <= draft.totes.size + draft.placed.size { return :failed }
   stop_at = @effort - allowance
   @effort -= draft.totes.size
   if not has_total_room(draft, pieces) { return :failed }

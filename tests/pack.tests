@@ -131,3 +131,8 @@ test "items that have nowhere to go don't stop the search for the others" {
 
   expect plan.left_out().all(id => id >= food.size)
 }
+
+test "many hopeless searches in a large order stop when their effort is spent" {
+  items = List.filled(100_000, weighing(0)) + List.filled(100_000, bleach(0))
+  expect totes.pack(items, cart_of(1)).left_out().size == 100_000
+}

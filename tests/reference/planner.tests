@@ -1,5 +1,5 @@
-// The planner as it was before it was tuned, with no shortcuts. The real one has to make exactly
-// the same plans, so share no code between the two but the fit test.
+// The planner with no shortcuts. The real one has to make exactly the same plans, so share no code
+// between the two but the fit test.
 
 import totes { Cart, Item, Place, Refusal, default_effort }
 import totes/fit { Parcel, Scale }

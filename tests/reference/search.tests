@@ -27,10 +27,11 @@ pub fn Search.pack(edit self, edit draft: Layout, pieces: [Piece]) {
     }
   }
 
-  // The easiest go first, and one that turns out to be hopeless leaves some effort for the rest.
+  // The easiest go first. Each may spend half of what's left, or its share of a quarter of it all.
+  share = @effort / (4 * max(stranded.size, 1))
   var left_out = List<Piece>()
   for piece in reverse stranded {
-    if not @squeeze_in(edit draft, [piece], @effort / 2) { left_out.push(piece) }
+    if not @squeeze_in(edit draft, [piece], max(@effort / 2, share)) { left_out.push(piece) }
   }
 
   // A later squeeze may have opened a gap for a piece that had been given up on.
@@ -85,7 +86,7 @@ fn load(tote: Tote, empty: Room) -> F64 {
 
 // Gets all of the pieces into the draft's totes, or else returns false and leaves it as it was.
 fn Search.squeeze_in(edit self, edit draft: Layout, pieces: [Piece], allowance: Int) -> Bool {
-  if allowance <= 0 { return false }
+  if allowance <= draft.totes.sum(tote => 1 + tote.pieces.size) { return false }
   stop_at = @effort - allowance
   @effort -= draft.totes.size
   if not has_total_room(draft, pieces) { return false }
