@@ -136,3 +136,9 @@ test "many hopeless searches in a large order stop when their effort is spent" {
   items = List.filled(100_000, weighing(0)) + List.filled(100_000, bleach(0))
   expect totes.pack(items, cart_of(1)).left_out().size == 100_000
 }
+
+test "a swap in a very crowded tote is quick" {
+  neutral = Item { size: Amounts { weight: 0, bulk: 0 } }
+  items = List.filled(100_000, neutral) + List.filled(100_000, weighing(0)) + [bleach(0)]
+  expect totes.pack(items, cart_of(1), effort: 2_000_000).left_out() == [200_000]
+}
