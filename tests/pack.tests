@@ -142,3 +142,15 @@ test "a swap in a very crowded tote is quick" {
   items = List.filled(100_000, neutral) + List.filled(100_000, weighing(0)) + [bleach(0)]
   expect totes.pack(items, cart_of(1), effort: 2_000_000).left_out() == [200_000]
 }
+
+// Work that's quadratic in a tote's items would run past the test's time limit. Items of equal
+// priority stay in order, so the layers decide which of them a swap has to push out.
+test "the effort bounds the time, however a crowded tote is layered" {
+  neutral = Item { size: Amounts { weight: 0, bulk: 0 } }
+  layer = each(1, 300, 75_000)
+  first = each(0, 1)
+  items = List.filled_by(150_000, id => if id / layer % 2 == first { neutral } else { weighing(0) })
+  var plan = totes.pack(items + [bleach(0)], cart_of(1))
+  expect plan.left_out() == [items.size]
+  expect plan.substitute(items.size, [bleach(0)]) fails :no_room
+}
