@@ -308,20 +308,28 @@ fn Racks.add_row(edit self, number: Size, row: Size) {
 // Swaps the entry into a tote that admits it, and adds what it pushes out to `out`.
 pub fn Racks.swap_in(edit self, at: Size, entry: Entry, edit out: List<Entry>) {
   bottom = @bottom_slot(at)
-  var space = @space_after(at, entry), count = @count(at)
-  for height in reverse 0..@count(at) {
+  count = @count(at)
+
+  // Those that stay close up toward the top, and then all drop together, so each moves just twice.
+  var space = @space_after(at, entry), gone = 0
+  for height in reverse 0..count {
     other = @get(bottom + height * width)
     if fits(space, entry.marks.rotate_left(32), other) {
       space = lanes.subtract(space, other.sizes)
+      @set(bottom + (height + gone) * width, other)
     } else {
       out.push(other)
-      for gap in height..count { @set(bottom + gap * width, @get(bottom + (gap + 1) * width)) }
-      count -= 1
+      gone += 1
     }
   }
 
+  // The slot above the top one is vacant, and so is each slot that it's copied to.
+  for height in 0..count {
+    @set(bottom + height * width, @get(bottom + min(height + gone, count) * width))
+  }
+
   edit rack = @racks[@columns[at] / width]
-  rack.counts[bottom % width] = count
+  rack.counts[bottom % width] -= gone
   rack.free[bottom % width] = space +% entry.sizes
   rack.end = rack.start + (rack.counts.max() else 0)
   @insert(at, entry, entry.rank + 1)
