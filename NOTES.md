@@ -2,7 +2,9 @@
 
 ## Open questions
 - Are the totes on one cart all alike? The spec doesn't say. Here they are, and each has some chilled space and some fragile space, which may be zero.
-- When the cart can't hold a whole order, which items matter most? Here the hardest to fit go on first, so one large item may keep several small ones off. Whatever is left out is reported.
+- When the cart can't hold a whole order, which items matter most? Here the hardest to fit go on first, so one large item may keep several small ones off. It needn't fill the tote: on a cart of one 12 kg tote, 1.1 kg of bleach keeps off twenty foods of 500 g. Whatever is left out is reported. The alternative is to get as many items on as possible, or to let the caller rank them.
+- Should the fit test refuse an item that was measured for another size of tote? Here it's up to a caller of fit.stet not to mix them, and a 40 L item that was measured for a 45 L tote is let into a 30 L one. Checking would take a third word in each parcel and room. Plans aren't affected.
+- How hard should a search try before it reports no room? Here a call gets about a millisecond. On the benchmark's orders, a hundred times that finds room for 6% of the substitutes that are refused, and one refusal in a thousand is a single move from fitting.
 
 ## Rules that must always hold
 1. No tote holds more than its limit of weight, bulk, chilled space or fragile space.

@@ -41,7 +41,7 @@ fn main() {
 
 The search isn't exhaustive, so `:no_room` means that it found none. `pack`, `substitute` and `improve` take an `effort`, which is roughly how many placements they may try. The default is a million, and with 0 they only use room that's already there.
 
-demo/main.stet is a longer example, which `stet build demo/main.stet -o tmp/demo` builds. To write a search of your own, import `grocery/totes/fit`, which is the fit test alone (fit.stet).
+demo/main.stet is a longer example, which `stet build demo/main.stet -o tmp/demo` builds. To write a search of your own, import `grocery/totes/fit`, which is the fit test alone (fit.stet). If it has totes of several sizes, measure each item with each size's `Scale`. Nothing checks that, and an item that another `Scale` measured can overfill a tote.
 
 ## How it works
 A tote's free weight, bulk, chilled space and fragile space are four 15-bit lanes of one word, each under a guard bit. Subtracting an item's word clears the guard of any lane that's too small. A second word has the masks, so the whole test is:
@@ -50,7 +50,7 @@ A tote's free weight, bulk, chilled space and fragile space are four 15-bit lane
 
 Limits of up to 32,767 are exact. A larger one is counted in 2s, 5s, 10s or the like, with sizes rounded up and capacities down. That wastes under 0.01% of a tote for each item, so a very tight fit may be refused.
 
-The search runs that test on eight totes at once with vector instructions (src/racks.stet). It stops early when it can show that there's no room to find, from the totals (src/bound.stet) or by trying every way (src/exhaust.stet).
+The search runs that test on eight totes at once with vector instructions (src/racks.stet). It stops early when it can show that there's no room for any of the items that it has yet to try, from the totals (src/bound.stet) or by trying every way (src/exhaust.stet). Until then, a hopeless item can spend half of the effort.
 
 ## Speed
 These are from one core of an AMD EPYC. A store's day of 2,000 orders, each packed and then shopped with substitutions, takes 0.43 s, or 0.59 s without AVX-512, in about 0.5 MB. `stet build bench/day.stet -o tmp/day` builds that, and `tmp/day 10` times ten days. The table is from bench/main.stet.
@@ -63,7 +63,7 @@ These are from one core of an AMD EPYC. A store's day of 2,000 orders, each pack
 | Pack 100,000 groceries | 0.2 s | 7,465 | 7,465 | 6,795 |
 | Substitute in an order of 60 | under 0.01 ms | | | |
 
-A search that spends all of the default effort takes about 1 ms, and the fit test alone runs about 5 billion times a second in a vectorized loop. The first pass takes time in proportion to items times totes, whatever the effort.
+A search that spends all of the default effort takes about 1 ms, and the fit test alone runs about 5 billion times a second in a vectorized loop. The first pass takes time in proportion to items times totes, whatever the effort. Each move takes longer in a tote that has thousands of items.
 
 ## What's proved and what's tested
 ### Proved
@@ -78,7 +78,7 @@ Of every plan that `pack`, `mark_packed`, `substitute` and `improve` give (totes
 
 Of the fit test (fit.stet, src/lanes.stet):
 - The one subtraction gives the same answer as comparing each lane.
-- Whatever it lets into a tote is within the limits and has no clash, in a search of your own too (proved.stet).
+- Whatever it lets into a tote is within the limits and has no clash. That holds in a search of your own too, if one `Scale` measured both the tote and its items (proved.stet).
 - The search uses that same code. The exhaustive check's vector loop gives the same answers as `Room.fits`, and the swap search's loop marks a tote as closed to an item that the packed items leave no room for, or clash with. What that loop works out about unpacked items isn't proved.
 
 Of the early stops (src/bound.stet, src/exhaust.stet and src/search.stet):
@@ -89,8 +89,10 @@ The moves and swaps themselves (src/racks.stet and `Trial.run`) aren't proved ri
 
 ### Only tested
 - That every call ends, and none panics. Generated orders and shops are run, and their plans checked against a plain model in real units.
-- That the search finds room on a tighter cart, and uses few totes. On small orders it's compared with trying every way.
-- How totes are numbered, and which one a substitute tries first.
+- That the search finds room on a tighter cart, and uses few totes. On small orders it's compared with trying every way. Items that have nowhere to go are added to orders that are known to fit, which must still get on.
+- That the fit test lets in all that really fits, if no limit is over 32,767.
+- How totes are numbered, which one a substitute tries first, and the reason that `mark_packed` gives when it refuses.
+- That huge orders and crowded totes don't make a search run for minutes.
 - That the vector code and the early stops never change a plan. Generated shops are compared step by step with a planner that has neither (tests/reference), and test/day.sh checks a whole day in the built program.
 - That the early stops do stop a hopeless search.
 - That the fit test has no branches. test/branches.sh reads the optimized machine code of `Room.fits`, and of the search's two vector loops. It skips itself on anything but x86-64.
