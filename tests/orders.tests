@@ -14,6 +14,11 @@ pub fn cart_of(count: Size) -> Cart {
   Cart { totes: count, limits: Amounts { weight: 10, bulk: 0 } }
 }
 
+// Each tote holds 12 kg.
+pub fn store_cart(count: Size) -> Cart {
+  Cart { totes: count, limits: Amounts { weight: 12_000, bulk: 0 } }
+}
+
 // Generated items are drawn from these few values, so that they often fill a tote or clash.
 pub type Little = Int where 0 <= it <= 9
 pub type FewKinds = Int where 0 <= it <= 5
