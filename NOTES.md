@@ -10,6 +10,7 @@
 4. Something that's already packed never moves, even to make room for a substitution.
 5. A substitution that's refused changes nothing.
 6. The fit test has no branches, so millions of placements can be tried each second.
+7. If `pack` uses N totes when the cart has a tote for each item, then at the same effort it finds room for all of those items on any cart of N totes or more.
 
 ## Other rules
 - The same calls always give the same plan.

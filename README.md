@@ -41,6 +41,8 @@ fn main() {
 
 The search isn't exhaustive, so `:no_room` means that it found none. `pack`, `substitute` and `improve` take an `effort`, which is roughly how many placements they may try. The default is a million, and with 0 they only use room that's already there.
 
+To ask how many totes an order takes, pack it for a cart that has a tote for each item. At the same effort, any cart with as many totes as that plan uses holds all of the same items.
+
 demo/main.stet is a longer example, which `stet build demo/main.stet -o tmp/demo` builds. To write a search of your own, import `grocery/totes/fit`, which is the fit test alone (fit.stet). If it has totes of several sizes, measure each item with each size's `Scale`. Nothing checks that, and an item that another `Scale` measured can overfill a tote.
 
 ## How it works
@@ -90,6 +92,7 @@ The moves and swaps themselves (src/racks.stet and `Trial.run`) aren't proved ri
 ### Only tested
 - That every call ends, and none panics. Generated orders and shops are run, and their plans checked against a plain model in real units.
 - That the search finds room on a tighter cart, and uses few totes. On small orders it's compared with trying every way. Items that have nowhere to go are added to orders that are known to fit, which must still get on.
+- That a cart with as many totes as `pack` asked for holds the order, on generated orders and efforts.
 - That the fit test lets in all that really fits, if no limit is over 32,767.
 - How totes are numbered, which one a substitute tries first, and the reason that `mark_packed` gives when it refuses.
 - That huge orders and crowded totes don't make a search run for minutes.

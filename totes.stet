@@ -9,6 +9,7 @@ part totes_proof
 import ./fit { Parcel, Room, Scale }
 import ./src/goods
 import ./src/layout { Key, Layout, Piece, Placed, Tote, has_piece }
+import ./src/loading
 import ./src/search { Search }
 
 // Effort is roughly how many placements a search may try. This many take about a millisecond.
@@ -395,8 +396,7 @@ fn Plan.search(self, effort: Size) -> Layout {
   }
 
   var (draft, unplaced) = @draft(@totes_in_use(), 0)
-  var searcher = Search(effort)
-  searcher.pack(edit draft, unplaced)
+  loading.load(edit draft, unplaced, effort)
   prove every id, place in @places {
     if place is :no_room and @totes_in_use().size + @places.size <= @cart.totes {
       draft.holds_id(id)

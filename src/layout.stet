@@ -179,6 +179,14 @@ pub fn Layout.renumber(edit self) {
   for number, edit tote in @totes { tote.number = number }
 }
 
+// Puts the totes on a cart of another size, and numbers them from 0.
+pub fn Layout.move_to_cart(edit self, max_totes: Size) {
+  proved require @totes.size <= max_totes
+
+  @renumber()
+  @max_totes = max_totes
+}
+
 fn Layout.lowest_spare_number(self) -> Size {
   claim result <= @totes.size
   claim every at, tote in @totes {

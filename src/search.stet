@@ -34,23 +34,23 @@ pub fn Search.new(effort: Size) -> Search {
   Search { effort, check_budget: effort, rng: random.new(0) }
 }
 
-// Adds as many of the pieces as it can, which come highest priority first. If they all go in, it
-// goes on to empty totes.
-pub fn Search.pack(edit self, edit draft: Layout, take pieces: List<Piece>) {
+// Adds as many of the pieces as it can, which come highest priority first, and returns the rest. If
+// they all go in, it goes on to empty totes.
+pub fn Search.pack(edit self, edit draft: Layout, pieces: [Piece]) -> List<Piece> {
   claim draft.keeps_cart_of(old draft)
-  claim has_gained_from(old draft, draft, old pieces)
-  claim if has_spares_for(old draft, old pieces) {
-    every piece in old pieces { draft.holds(piece.key()) }
+  claim has_gained_from(old draft, draft, pieces)
+  claim if has_spares_for(old draft, pieces) {
+    every piece in pieces { draft.holds(piece.key()) }
   }
 
   var stranded = List<Piece>()
-  for done, piece in take pieces {
+  for done, piece in pieces {
     invariant draft.totes.size <= (old draft).totes.size + done
-    invariant if has_spares_for(old draft, old pieces) {
-      stranded.is_empty() and every each in (old pieces)[..done] { draft.holds(each.key()) }
+    invariant if has_spares_for(old draft, pieces) {
+      stranded.is_empty() and every each in pieces[..done] { draft.holds(each.key()) }
     }
 
-    invariant every each in stranded { has_piece(old pieces, each.key()) }
+    invariant every each in stranded { has_piece(pieces, each.key()) }
 
     if not (draft.add_to_first_fit(piece) or draft.add_to_spare_tote(piece)) {
       stranded.push(piece)
@@ -62,7 +62,7 @@ pub fn Search.pack(edit self, edit draft: Layout, take pieces: List<Piece>) {
   share = @effort / (share_divisor * max(stranded.size, 1))
   var left_out = List<Piece>(), is_hopeless = false
   for at, piece in reverse stranded {
-    invariant every each in left_out { has_piece(old pieces, each.key()) }
+    invariant every each in left_out { has_piece(pieces, each.key()) }
 
     if not is_hopeless {
       outcome = @squeeze_in(edit draft, [piece], max(@effort / 2, share), stranded[..at])
@@ -74,20 +74,21 @@ pub fn Search.pack(edit self, edit draft: Layout, take pieces: List<Piece>) {
   }
 
   // A later squeeze may have opened a gap for a piece that had been given up on.
-  var has_all = true
+  var rest = List<Piece>()
   for piece in left_out {
-    if not draft.add_to_first_fit(piece) { has_all = false }
+    if not draft.add_to_first_fit(piece) { rest.push(piece) }
   }
 
-  if has_all { @empty_totes(edit draft) }
+  if rest.is_empty() { @empty_totes(edit draft) }
+  rest
 }
 
-spec fn has_spares_for(draft: Layout, pieces: [Piece]) -> Bool {
+pub spec fn has_spares_for(draft: Layout, pieces: [Piece]) -> Bool {
   draft.totes.size + pieces.size <= draft.max_totes
 }
 
 // No piece has been lost, and any new ones are among these.
-spec fn has_gained_from(before: Layout, after: Layout, pieces: [Piece]) -> Bool {
+pub spec fn has_gained_from(before: Layout, after: Layout, pieces: [Piece]) -> Bool {
   every key: Key {
     if before.holds(key) { after.holds(key) } else if after.holds(key) { has_piece(pieces, key) }
   }
@@ -138,7 +139,7 @@ pub fn Search.add_all(edit self, edit draft: Layout, pieces: [Piece], home: Size
 
 // Shares out the least loaded tote that has nothing packed among the others, again and again until
 // that fails.
-fn Search.empty_totes(edit self, edit draft: Layout) {
+pub fn Search.empty_totes(edit self, edit draft: Layout) {
   claim draft.keeps_cart_of(old draft)
   claim every key: Key { draft.holds(key) == (old draft).holds(key) }
 
@@ -225,6 +226,14 @@ fn Search.is_hopeless(
   others = later else return false
   @rules_out(draft, pieces, exhaust_limit)
     and others.all(other => @rules_out(draft, [other], exhaust_limit))
+}
+
+// Whether it's certain that the draft's totes can't take all of these pieces too.
+pub fn is_overloaded(draft: Layout, pieces: [Piece], effort: Size) -> Bool {
+  claim if result { not draft.could_take(pieces) }
+
+  var checker = Search(effort)
+  checker.rules_out(draft, pieces, effort / check_divisor)
 }
 
 spec fn is_beyond(draft: Layout, pieces: [Piece], later: [Piece]?) -> Bool {

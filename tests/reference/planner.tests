@@ -4,6 +4,7 @@
 import totes { Cart, Item, Place, Refusal, default_effort }
 import totes/fit { Parcel, Scale }
 import ./layout { Layout, Piece, Tote }
+import ./loading
 import ./search { Search }
 
 pub data Plan { cart: Cart, items: List<Item>, places: List<Place> }
@@ -77,8 +78,7 @@ pub fn Plan.totes_in_use(self) -> List<Size> {
 
 fn Plan.search(self, effort: Size) -> Layout {
   var (draft, unplaced) = @draft(@totes_in_use())
-  var searcher = Search(effort)
-  searcher.pack(edit draft, unplaced)
+  loading.load(edit draft, unplaced, effort)
   draft
 }
 

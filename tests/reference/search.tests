@@ -17,9 +17,9 @@ pub type Search { effort: Int, rng: random.Rng }
 // The seed is fixed, so that the same calls always give the same plan.
 pub fn Search.new(effort: Size) -> Search { Search { effort, rng: random.new(0) } }
 
-// Adds as many of the pieces as it can, which come highest priority first. If they all go in, it
-// goes on to empty totes.
-pub fn Search.pack(edit self, edit draft: Layout, pieces: [Piece]) {
+// Adds as many of the pieces as it can, which come highest priority first, and returns whether they
+// all went in. If so, it goes on to empty totes.
+pub fn Search.pack(edit self, edit draft: Layout, pieces: [Piece]) -> Bool {
   var stranded = List<Piece>()
   for piece in pieces {
     if not (draft.add_to_first_fit(piece) or draft.add_to_spare_tote(piece)) {
@@ -37,6 +37,7 @@ pub fn Search.pack(edit self, edit draft: Layout, pieces: [Piece]) {
   // A later squeeze may have opened a gap for a piece that had been given up on.
   left_out.retain(piece => not draft.add_to_first_fit(piece))
   if left_out.is_empty() { @empty_totes(edit draft) }
+  left_out.is_empty()
 }
 
 // Adds all of the pieces, or returns false. Each tries the tote at `home` first, if there is one,
