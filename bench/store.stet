@@ -6,7 +6,7 @@ import totes { Amounts, Cart, Item, Kinds }
 const food: Kinds = 1 << 0
 const eaten_raw: Kinds = 1 << 1
 const raw_meat: Kinds = 1 << 2
-const cleaner: Kinds = 1 << 3
+pub const cleaner: Kinds = 1 << 3
 
 // In grams and milliliters. About ten groceries fill a tote.
 const limits = Amounts { weight: 12_000, bulk: 35_000, chilled: 10_000, fragile: 6_000 }
