@@ -134,6 +134,24 @@ pub fn Layout.without_tote(self, gone: Size) -> (Layout, List<Piece>) {
   (fewer, out)
 }
 
+// Returns a layout without any of these pieces. It also returns those that each tote loses, as
+// their positions in `pieces`.
+pub fn Layout.without_pieces(self, pieces: [Piece]) -> (Layout, List<List<Size>>) {
+  var positions = Map<Size, Size>()
+  for position, piece in pieces { positions[piece.id] = position }
+  var rest = Layout(@empty, @max_totes, @totes, @placed.size)
+  var lost = List<List<Size>>.filled(@totes.size, [])
+  for Placed { piece, at } in @placed {
+    if positions.get(piece.id) is some(position) {
+      lost[at].push(position)
+    } else {
+      rest.add(piece, at)
+    }
+  }
+
+  (rest, lost)
+}
+
 // Puts the piece in the first tote that it fits as things stand, and returns whether there was one.
 pub fn Layout.add_to_first_fit(edit self, piece: Piece) -> Bool {
   claim every key: Key {

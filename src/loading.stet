@@ -4,6 +4,7 @@
 // later search starts afresh, so skipping a hopeless one never changes what the next one does.
 
 import ../fit { Room }
+import ./fewest
 import ./layout { Key, Layout, Piece, has_piece }
 import ./search { Search, has_gained_from, has_spares_for }
 
@@ -20,7 +21,9 @@ pub fn load(edit draft: Layout, pieces: [Piece], effort: Size) {
   left_out = searcher.pack(edit draft, pieces)
   if left_out.is_empty() or effort == 0 { return }
 
-  if was_empty and not search.is_overloaded(draft, left_out, effort) {
+  if fewest.is_small(draft, left_out.size) {
+    fewest.choose(edit draft, pieces, left_out.size)
+  } else if was_empty and not search.is_overloaded(draft, left_out, effort) {
     draft = pack_on_larger_cart(draft.empty, draft.max_totes, pieces, effort) else return
   }
 }

@@ -61,7 +61,7 @@ test "searching never leaves out more, or uses more totes" (drawn: List<Drawn>, 
   items = drawn.map(one => one.item())
   quick = totes.pack(items, small_cart(count), effort: 0)
   searched = totes.pack(items, small_cart(count), effort: 1_000)
-  expect searched.left_out().all(id => quick.left_out().has(id))
+  expect searched.left_out().size <= quick.left_out().size
   expect quick.totes_in_use().first_items(searched.totes_in_use().size) == searched.totes_in_use()
 }
 

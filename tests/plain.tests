@@ -64,7 +64,12 @@ pub fn can_add(items: [Item], edit loads: [List<Item>], limits: Amounts) -> Bool
 }
 
 // The fewest of the `optional` items that have to be left out, if all of `kept` have to go in.
-pub fn fewest_left_out(kept: [Item], optional: [Item], loads: [List<Item>], limits: Amounts) -> Int {
+pub fn fewest_left_out(
+  kept: [Item],
+  optional: [Item],
+  loads: [List<Item>],
+  limits: Amounts,
+) -> Int {
   var fewest = optional.size
   for subset in reverse 0..1 << optional.size {
     if optional.size - subset.count_ones() >= fewest { continue }

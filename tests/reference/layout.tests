@@ -29,6 +29,11 @@ pub fn Tote.add(edit self, piece: Piece) {
   @pieces.insert(@pieces.partition_point(held => held.priority >= piece.priority), piece)
 }
 
+pub fn Tote.take_all(edit self) -> List<Piece> {
+  @room = @base
+  replace(edit @pieces, [])
+}
+
 // Adds the piece first and then as many of the others as still fit, and pushes the rest to `out`.
 pub fn Tote.swap_in(edit self, piece: Piece, edit out: List<Piece>) {
   others = replace(edit @pieces, [])

@@ -9,9 +9,46 @@ pub fn load(edit draft: Layout, pieces: [Piece], effort: Size) {
   var searcher = Search(effort)
   if searcher.pack(edit draft, pieces) or effort == 0 { return }
 
-  if was_empty {
+  on_cart = draft.totes.sum(tote => Int(tote.has_packed) + tote.pieces.size)
+  if on_cart + left_out(draft, pieces).size <= 8 {
+    choose_fewest(edit draft, pieces)
+  } else if was_empty {
     draft = pack_on_larger_cart(draft, pieces, effort) else return
   }
+}
+
+fn has(pieces: [Piece], piece: Piece) -> Bool { pieces.any(other => other.id == piece.id) }
+
+fn left_out(draft: Layout, pieces: [Piece]) -> List<Piece> {
+  pieces.filter(piece => not draft.totes.any(tote => has(tote.pieces, piece)))
+}
+
+// The pieces that have to stay on go in first, in order of their ids, and then the optional ones.
+fn choose_fewest(edit draft: Layout, optional: [Piece]) {
+  var emptied = copy draft, kept = List<Piece>()
+  for edit tote in emptied.totes {
+    kept.append(tote.take_all().filter(piece => not has(optional, piece)))
+  }
+
+  kept.sort_by(piece => piece.id)
+  for skips in 0..left_out(draft, optional).size {
+    draft = first_way(emptied, kept + optional, optional.size, skips) else continue
+    return
+  }
+}
+
+// Returns the first way to add the pieces, with up to `skips` of the last `optional` left out.
+fn first_way(draft: Layout, pieces: [Piece], optional: Size, skips: Size) -> Layout? {
+  piece = pieces.first() else return draft
+  for at, tote in draft.totes {
+    if not tote.room.fits(piece.parcel) { continue }
+    var next = copy draft
+    next.totes[at].add(piece)
+    if first_way(next, pieces[1..], optional, skips) is some(way) { return way }
+  }
+
+  if skips == 0 or pieces.size > optional { return none }
+  first_way(draft, pieces[1..], optional, skips - 1)
 }
 
 fn pack_on_larger_cart(cart: Layout, pieces: [Piece], effort: Size) -> Layout? {
