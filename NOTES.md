@@ -1,7 +1,7 @@
 # Notes
 
 ## Open questions
-- When the cart can't hold a whole order, which items matter most? Here the hardest to fit go on first, so one large item may keep several small ones off. It needn't fill the tote: on a cart of one 12 kg tote, 1.1 kg of bleach keeps off twenty foods of 500 g. Whatever is left out is reported. The alternative is to get as many items on as possible, or to let the caller rank them.
+None.
 
 ## Rules that must always hold
 1. No tote holds more than its limit of weight, bulk, chilled space or fragile space.
@@ -11,6 +11,7 @@
 5. A substitution that's refused changes nothing.
 6. The fit test has no branches, so millions of placements can be tried each second.
 7. If `pack` uses N totes when the cart has a tote for each item, then at the same effort it finds room for all of those items on any cart of N totes or more.
+8. Once an item has a tote, no later call leaves it out to make room for others.
 
 ## Other rules
 - The same calls always give the same plan.
@@ -23,6 +24,6 @@
 - `pack` numbers totes from 0 with no gaps. After that a tote keeps its number, so emptying one may leave a gap, which the next spare tote fills.
 - A substitute tries the original's tote, then the others in use, then moves and swaps, and last a spare tote.
 - An item that was left out can be substituted. One that's packed can't be, and can't be packed twice.
-- In `pack` and `improve`, each item that needs moves and swaps may spend at least an equal share of a quarter of the effort, however many hopeless items come before it. So those calls may overspend by about that much.
-- An item that has a tote is never left out to make room for another.
+- A short cart takes as many items as it can. `pack` and `improve` only depart from their first search's plan if another leaves out fewer.
+- In `pack` and `improve`, each item that needs moves and swaps may spend at least an equal share of a quarter of the effort, however many hopeless items come before it. So each of their searches may overspend by about that much.
 - Room that a substitution frees only goes to left-out items when `improve` is called.

@@ -31,15 +31,17 @@ fn main() {
 
 | Call | What it does |
 |-|-|
-| `pack(items, cart)` | Makes a plan, in as few totes as it can find. |
+| `pack(items, cart)` | Makes a plan that leaves out as few items, and then uses as few totes, as it can find. |
 | `plan.mark_packed(id)` | Fixes an item in its planned tote, and returns that tote. |
 | `plan.substitute(id, items)` | Replaces an unpacked item with any number of others, or drops it. It fails unless they all get a tote. Unpacked items may move. |
-| `plan.improve()` | Retries what had no room, and then tries to empty totes. Unpacked items may move. |
+| `plan.improve()` | Adds as many as it can of the items that had no room, and then tries to empty totes. Unpacked items may move, but none comes off the cart. |
 | `plan.places[id]` | Is `:planned(tote)`, `:packed(tote)`, `:too_big`, `:no_room` or `:replaced`. |
 | `plan.contents(tote)`, `plan.left_out()` | List the ids in a tote, or those that have none. |
 | `plan.totes_in_use()` | Lists the totes that have anything in them. |
 
 The search isn't exhaustive, so `:no_room` means that it found none. `pack`, `substitute` and `improve` take an `effort`, which is roughly how many placements they may try. The default is a million, and with 0 they only use room that's already there.
+
+When the cart can't take everything, items are only counted. Each counts as one, whatever its size or kind, so five bottles of bleach win over two sacks of rice. An order of up to eight items gets the best answer, if no limit is over 32,767 and the effort isn't 0. A large order may not.
 
 To ask how many totes an order takes, pack it for a cart that has a tote for each item. At the same effort, any cart with as many totes as that plan uses holds all of the same items.
 
@@ -53,6 +55,8 @@ A tote's free weight, bulk, chilled space and fragile space are four 15-bit lane
 Limits of up to 32,767 are exact. A larger one is counted in 2s, 5s, 10s or the like, with sizes rounded up and capacities down. That wastes under 0.01% of a tote for each item, so a very tight fit may be refused.
 
 The search runs that test on eight totes at once with vector instructions (src/racks.stet). It stops early when it can show that there's no room for any of the items that it has yet to try, from the totals (src/bound.stet) or by trying every way (src/exhaust.stet). Until then, a hopeless item can spend half of the effort.
+
+If that search leaves anything out, `pack` and `improve` go on (src/loading.stet). A small order is tried in every way. A larger one is first packed as if there were plenty of totes, in case that takes few enough. If not, each tote is refilled with the smallest items that can share it, and moves and swaps gather the room that this frees. Each of those searches gets the effort afresh, so such a call may spend three or four times as much.
 
 ## Speed
 These are from one core of an AMD EPYC. A store's day of 2,000 orders, each packed and then shopped with substitutions, takes 0.43 s, or 0.59 s without AVX-512, in about 0.5 MB. `stet build bench/day.stet -o tmp/day` builds that, and `tmp/day 10` times ten days. The table is from bench/main.stet.

@@ -39,6 +39,8 @@ fn can_place(
   skips: Size,
   edit homes: [Size?],
 ) -> Bool {
+  claim terminates
+
   piece = pieces.first() else return true
   for at in 0..rooms.size {
     room = rooms[at]

@@ -7,6 +7,8 @@
 // sizes has them clear. When sizes are subtracted from free space, a lane that runs short borrows
 // its own guard, so the borrow both marks that lane and never reaches the next one.
 
+import arrays
+
 pub const max_count = 0x7fff
 pub const guards: u64 = 0x8000_8000_8000_8000
 pub const no_tote: u64 = ~guards
@@ -25,6 +27,12 @@ pub fn join(a: Count, b: Count, c: Count, d: Count) -> u64 {
 pub fn get(word: u64, lane: Lane) -> Count { Int((word >> (16 * lane)) & max_count) }
 
 pub fn split(word: u64) -> [Int; 4] { [get(word, 0), get(word, 1), get(word, 2), get(word, 3)] }
+
+// Makes a word of sizes that has the smaller count in each lane.
+pub fn least(a: u64, b: u64) -> u64 {
+  counts = arrays.map([0, 1, 2, 3], lane => min(get(a, lane), get(b, lane)))
+  join(counts[0], counts[1], counts[2], counts[3])
+}
 
 // Makes a word of free space that has room for exactly these sizes.
 pub fn space_for(sizes: u64) -> u64 {

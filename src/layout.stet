@@ -237,8 +237,9 @@ pub fn Layout.totes_by_id(self, id_count: Size) -> List<Size?> {
 }
 
 // Gives each piece its priority, which is its share of a tote in each lane, weighted by how many
-// totes' worth of that lane they all need. The mean is 1, unless no piece has any size.
-pub fn rank(edit pieces: [Piece], empty: Room) {
+// totes' worth of that lane they all need, to the `power`. The mean is 1, unless no piece has any
+// size.
+pub fn rank(edit pieces: [Piece], empty: Room, power: Int = 1) {
   claim every key: Key { has_piece(pieces, key) == has_piece(old pieces, key) }
   claim pieces.map(piece => piece.id) == (old pieces).map(piece => piece.id)
 
@@ -251,8 +252,9 @@ pub fn rank(edit pieces: [Piece], empty: Room) {
   for lane, capacity in empty.counts() {
     if capacity == 0 { continue }
     totes_needed = F64(needed[lane]) / F64(capacity)
-    prices[lane] = totes_needed / F64(capacity)
-    total += totes_needed * totes_needed
+    weight = totes_needed.powi(power)
+    prices[lane] = weight / F64(capacity)
+    total += weight * totes_needed
   }
 
   to_mean_of_one = if total > 0.0 { F64(pieces.size) / total } else { 0.0 }

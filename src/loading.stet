@@ -6,6 +6,7 @@
 import ../fit { Room }
 import ./fewest
 import ./layout { Key, Layout, Piece, has_piece }
+import ./refill
 import ./search { Search, has_gained_from, has_spares_for }
 
 // The pieces come highest priority first. Those that the draft already has may move, but stay on.
@@ -23,8 +24,12 @@ pub fn load(edit draft: Layout, pieces: [Piece], effort: Size) {
 
   if fewest.is_small(draft, left_out.size) {
     fewest.choose(edit draft, pieces, left_out.size)
-  } else if was_empty and not search.is_overloaded(draft, left_out, effort) {
-    draft = pack_on_larger_cart(draft.empty, draft.max_totes, pieces, effort) else return
+  } else if was_empty
+      and not search.is_overloaded(draft, left_out, effort)
+      and pack_on_larger_cart(draft.empty, draft.max_totes, pieces, effort) is some(whole) {
+    draft = whole
+  } else {
+    refill.choose(edit draft, pieces, effort)
   }
 }
 

@@ -3,7 +3,7 @@
 # expected line is what bench/day.stet prints with the planner in tests/reference.
 set -e
 stet build bench/day.stet -o tmp/test-day
-expected='Tally { items: 144351, totes: 15452, left_out: 2146, refused: 1604, digest: 8339786603057126891 }'
+expected='Tally { items: 146345, totes: 15452, left_out: 426, refused: 1188, digest: 14699202699142945599 }'
 printed=$(tmp/test-day)
 if [ "$printed" != "$expected" ]; then
   echo "The day's plans have changed: $printed"

@@ -94,10 +94,19 @@ test "a search that's shown to be hopeless stops, whatever its effort" {
   expect plan.places == totes.pack(items, cart_of(3), effort: 0).places
 }
 
+// It needs a tote to itself, so it's never worth the food that it would keep off.
+const lone_bleach = Item { size: Amounts { weight: 0, bulk: 0 }, kinds: 4, avoids: orders.food | 4 }
+
 test "bleach that can't go on the cart doesn't keep food off it" {
-  items = by_weight(awkward) + List.filled(each(1, 12, 20), bleach(0))
+  items = by_weight(awkward) + List.filled(each(1, 12, 20), lone_bleach)
   plan = totes.pack(items, cart_of(2))
   expect plan.left_out().all(id => id >= awkward.size)
+}
+
+test "bleach takes a tote from food only if there's more of it" {
+  (bottles, left_out) = each((1, 1), (2, 2), (12, 3), (20, 3))
+  plan = totes.pack(by_weight(awkward) + List.filled(bottles, bleach(0)), cart_of(2))
+  expect plan.left_out().size == left_out
 }
 
 // Returns food that fills this many totes exactly, and that takes a search to get on.
@@ -121,7 +130,7 @@ test "items that have nowhere to go don't stop the search for the others" {
   count = rng.between(2, 4)
   food = tight_order(edit rng, count)
   propane = Item { size: Amounts { weight: 0, bulk: 0 }, kinds: 2, avoids: 2 }
-  extras = List.filled_by(rng.below(40), _ => if rng.chance(0.5) { bleach(0) } else { propane })
+  extras = List.filled_by(rng.below(40), _ => if rng.chance(0.5) { lone_bleach } else { propane })
   var plan = totes.pack(food + extras, cart_of(count), effort: 0)
   if each(false, true) {
     plan.improve(200_000)

@@ -98,15 +98,15 @@ pub fn Layout.totes_by_id(self, id_count: Size) -> List<Size?> {
 }
 
 // Makes a piece of each id and parcel, highest priority first. A piece's priority is its share of a
-// tote in each lane, weighted by how many totes' worth of that lane they all need. The mean is 1,
-// unless no piece has any size.
-pub fn rank(parcels: [(Size, Parcel)], empty: Room) -> List<Piece> {
+// tote in each lane, weighted by how many totes' worth of that lane they all need, to the `power`.
+// The mean is 1, unless no piece has any size.
+pub fn rank(parcels: [(Size, Parcel)], empty: Room, power: Int = 1) -> List<Piece> {
   var prices = [0.0; 4], total = 0.0
   for lane, capacity in empty.counts() {
     if capacity == 0 { continue }
     totes_needed = F64(parcels.sum(((_, parcel)) => parcel.counts()[lane])) / F64(capacity)
-    prices[lane] = totes_needed / F64(capacity)
-    total += totes_needed * totes_needed
+    prices[lane] = totes_needed.powi(power) / F64(capacity)
+    total += totes_needed.powi(power) * totes_needed
   }
 
   to_mean_of_one = if total > 0.0 { F64(parcels.size) / total } else { 0.0 }

@@ -1,6 +1,6 @@
 // What the reference planner does when the usual search leaves something out.
 
-import ./layout { Layout, Piece }
+import ./layout { Layout, Piece, Tote }
 import ./search { Search }
 
 // The pieces come highest priority first.
@@ -12,8 +12,10 @@ pub fn load(edit draft: Layout, pieces: [Piece], effort: Size) {
   on_cart = draft.totes.sum(tote => Int(tote.has_packed) + tote.pieces.size)
   if on_cart + left_out(draft, pieces).size <= 8 {
     choose_fewest(edit draft, pieces)
-  } else if was_empty {
-    draft = pack_on_larger_cart(draft, pieces, effort) else return
+  } else if was_empty and pack_on_larger_cart(draft, pieces, effort) is some(whole) {
+    draft = whole
+  } else {
+    refill_in_rounds(edit draft, pieces, effort)
   }
 }
 
@@ -57,4 +59,69 @@ fn pack_on_larger_cart(cart: Layout, pieces: [Piece], effort: Size) -> Layout? {
   if roomy.totes.size > cart.max_totes { return none }
   for number, edit tote in roomy.totes { tote.number = number }
   Layout { ..roomy, max_totes: cart.max_totes }
+}
+
+fn refill_in_rounds(edit draft: Layout, optional: [Piece], effort: Size) {
+  parcels = optional.map(piece => (piece.id, piece.parcel))
+  smallest_first = layout.rank(parcels, draft.empty, power: 4).reversed()
+  var left = Int(effort)
+  while left > 0 {
+    var next = copy draft
+    refill_all(edit next, smallest_first)
+    allowance = min(left / 2, 1_000 * piece_count(next))
+    var searcher = Search(allowance)
+    has_all = searcher.pack(edit next, left_out(next, smallest_first).reversed())
+    if piece_count(next) <= piece_count(draft) { return }
+    draft = next
+    if has_all { return }
+    left -= allowance + optional.size * draft.totes.size
+  }
+}
+
+fn piece_count(draft: Layout) -> Int { draft.totes.sum(tote => Int(tote.pieces.size)) }
+
+fn refill_all(edit draft: Layout, optional: [Piece]) {
+  for at in 0..draft.totes.size {
+    own = take_out(edit draft.totes[at], optional)
+    refill(edit draft.totes[at], own, left_out(draft, optional), common_bans(optional))
+  }
+
+  for piece in left_out(draft, optional) { _ = draft.add_to_first_fit(piece) }
+}
+
+// Returns those of the pieces that were in the tote.
+fn take_out(edit tote: Tote, pieces: [Piece]) -> List<Piece> {
+  held = tote.take_all()
+  for piece in held {
+    if not has(pieces, piece) { tote.add(piece) }
+  }
+
+  pieces.filter(piece => has(held, piece))
+}
+
+// Adds the first of the loads with the most pieces, and then the least priority.
+fn refill(edit tote: Tote, own: [Piece], offered: [Piece], bans: [u64]) {
+  var loads = List<List<Piece>>.filled(1, copy own)
+  for banned in bans {
+    var room = tote.room, load = List<Piece>()
+    for piece in offered.filter(each => (each.parcel.marks & banned) == 0) {
+      room = room.after(piece.parcel) else continue
+      load.push(piece)
+    }
+
+    loads.push(load)
+  }
+
+  loads.sort_by(load => (-load.size, load.sum(piece => piece.priority)))
+  for piece in reverse loads[0] { tote.add(piece) }
+}
+
+// The marks that each of the four commonest goods clashes with, and then none.
+fn common_bans(pieces: [Piece]) -> List<u64> {
+  var marks: u64 = 0, distinct = List<u64>()
+  for piece in pieces { marks |= piece.parcel.marks }
+  all = pieces.map(piece => piece.parcel.marks.rotate_left(32) & marks)
+  for bans in all { distinct.push_unique(bans) }
+  distinct.sort_by(bans => -all.count(other => other == bans))
+  distinct.first_items(4) + [0]
 }
