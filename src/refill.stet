@@ -4,7 +4,7 @@
 // left out, if that's better than what it had. So the largest end up left out, along with those
 // that clash with many others. The room that this frees is scattered, and squeezes then gather it.
 
-import ../fit { Parcel, Room }
+import ../fit { Room }
 import ./lanes
 import ./layout { Layout, Piece }
 import ./search { Search }
@@ -27,15 +27,19 @@ type Stock { pieces: List<Piece>, least_from: List<u64>, bans: List<u64> }
 // pieces may move, but they stay on the cart.
 pub fn choose(edit draft: Layout, optional: [Piece], effort: Size) {
   stock = Stock(optional, draft.empty)
-  var left = Int(effort)
+  var left = Int(effort), is_stuck = false
   while left > 0 {
-    var (next, left_out) = stock.refill_all(draft)
+    // It can pay for a tote to give up many small foods for a few cleaners, since those foods may
+    // then take the place of one large one elsewhere. No tote would do that for its own sake.
+    handed_over = if is_stuck { search.least_loaded(draft) } else { none }
+    var (next, left_out) = stock.refill_all(draft, handed_over)
     allowance = min(left / 2, effort_per_piece * next.placed.size)
     var searcher = Search(allowance)
     has_all = searcher.pack(edit next, left_out).is_empty()
-    if next.placed.size <= draft.placed.size { return }
-    draft = next
-    if has_all { return }
+    has_gained = next.placed.size > draft.placed.size
+    if has_gained { draft = next }
+    if has_all or (is_stuck and not has_gained) { return }
+    is_stuck = not has_gained
 
     // The whole allowance counts, or skipping a hopeless squeeze could change the plan.
     left -= allowance + optional.size * draft.totes.size
@@ -73,16 +77,17 @@ fn common_bans(pieces: [Piece]) -> List<u64> {
 }
 
 // Returns the draft with each tote refilled, and the pieces that are then left out, largest first.
-fn Stock.refill_all(self, draft: Layout) -> (Layout, List<Piece>) {
+// The tote at `handed_over` goes first, and takes what's left out in place of its own.
+fn Stock.refill_all(self, draft: Layout, handed_over: Size?) -> (Layout, List<Piece>) {
   var (next, held) = draft.without_pieces(@pieces)
   var waiting = List<Size>.filled_by(@pieces.size, position => position)
   remove_all(edit waiting, held.flat_map(own => own).sorted())
-  for at, own in held {
-    waiting = (waiting + own).sorted()
-    chosen = @best_load(next.rooms[at], own.sorted(), waiting)
-    for position in reverse chosen { next.add(@pieces[position], at) }
-    remove_all(edit waiting, chosen)
+  if handed_over is some(at) {
+    @refill(edit next, at, [], edit waiting)
+    waiting = (waiting + replace(edit held[at], [])).sorted()
   }
+
+  for at, own in held { @refill(edit next, at, own, edit waiting) }
 
   // A piece that one tote gave up may fit an earlier one.
   var left_out = List<Piece>()
@@ -94,15 +99,18 @@ fn Stock.refill_all(self, draft: Layout) -> (Layout, List<Piece>) {
   (next, left_out)
 }
 
-// Returns the load with the most pieces, and then the smallest, of a tote's own and each refill.
-fn Stock.best_load(self, room: Room, take own: List<Size>, offered: [Size]) -> List<Size> {
-  var best = own
+// Gives a tote whichever load has the most pieces, and then the smallest. That may be its `own`
+// again, and any of those that it doesn't take join the `waiting` ones.
+fn Stock.refill(self, edit draft: Layout, at: Size, own: [Size], edit waiting: List<Size>) {
+  waiting = (waiting + own).sorted()
+  var best = own.sorted()
   for bans in @bans {
-    load = @fill(room, bans, offered)
+    load = @fill(draft.rooms[at], bans, waiting)
     if (-load.size, @cost(load)) < (-best.size, @cost(best)) { best = load }
   }
 
-  best
+  for position in reverse best { draft.add(@pieces[position], at) }
+  remove_all(edit waiting, best)
 }
 
 fn Stock.cost(self, load: [Size]) -> F64 { load.sum(position => @pieces[position].priority) }

@@ -151,7 +151,7 @@ pub fn Search.empty_totes(edit self, edit draft: Layout) {
 }
 
 // Returns the position of the least loaded tote that has nothing packed.
-fn least_loaded(draft: Layout) -> Size? {
+pub fn least_loaded(draft: Layout) -> Size? {
   claim if result is some(at) { at < draft.totes.size and not draft.totes[at].has_packed }
 
   var best: Size? = none, least = F64.infinity()

@@ -45,3 +45,10 @@ test "improve doesn't take one item off the cart to get three on" {
   plan.improve()
   expect plan.contents(0) == [10] and plan.left_out() == [0, 1, 2, 3]
 }
+
+// Four bleaches are no match for any tote of food by itself, since each has five items or more.
+test "bleach gets the tote of six small foods, if those can take the place of a large one" {
+  foods = by_weight([7_000] + List.filled(4, 1_250) + List.filled(6, 1_100))
+  plan = totes.pack(foods + List.filled(4, bleach(100)), store_cart(2))
+  expect plan.left_out() == [0]
+}

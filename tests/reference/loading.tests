@@ -64,25 +64,32 @@ fn pack_on_larger_cart(cart: Layout, pieces: [Piece], effort: Size) -> Layout? {
 fn refill_in_rounds(edit draft: Layout, optional: [Piece], effort: Size) {
   parcels = optional.map(piece => (piece.id, piece.parcel))
   smallest_first = layout.rank(parcels, draft.empty, power: 4).reversed()
-  var left = Int(effort)
+  var left = Int(effort), is_stuck = false
   while left > 0 {
     var next = copy draft
-    refill_all(edit next, smallest_first)
+    refill_all(edit next, smallest_first, if is_stuck { search.least_loaded(draft) } else { none })
     allowance = min(left / 2, 1_000 * piece_count(next))
     var searcher = Search(allowance)
     has_all = searcher.pack(edit next, left_out(next, smallest_first).reversed())
-    if piece_count(next) <= piece_count(draft) { return }
-    draft = next
-    if has_all { return }
+    was_stuck = replace(edit is_stuck, piece_count(next) <= piece_count(draft))
+    if not is_stuck { draft = next }
+    if has_all or (was_stuck and is_stuck) { return }
     left -= allowance + optional.size * draft.totes.size
   }
 }
 
 fn piece_count(draft: Layout) -> Int { draft.totes.sum(tote => Int(tote.pieces.size)) }
 
-fn refill_all(edit draft: Layout, optional: [Piece]) {
+fn refill_all(edit draft: Layout, optional: [Piece], handed_over: Size?) {
+  if handed_over is some(at) {
+    newcomers = left_out(draft, optional)
+    _ = take_out(edit draft.totes[at], optional)
+    refill(edit draft.totes[at], [], newcomers, common_bans(optional))
+  }
+
   for at in 0..draft.totes.size {
-    own = take_out(edit draft.totes[at], optional)
+    var own = List<Piece>()
+    if at != handed_over { own = take_out(edit draft.totes[at], optional) }
     refill(edit draft.totes[at], own, left_out(draft, optional), common_bans(optional))
   }
 

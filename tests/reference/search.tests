@@ -66,13 +66,17 @@ pub fn Search.add_all(edit self, edit draft: Layout, pieces: [Piece], home: Size
 // that fails.
 fn Search.empty_totes(edit self, edit draft: Layout) {
   for _ in 0..draft.totes.size {
-    at = draft.totes.find_min_by(tote => (tote.has_packed, load(tote, draft.empty))) else return
-    if draft.totes[at].has_packed { return }
+    at = least_loaded(draft) else return
     var fewer = copy draft
     emptied = fewer.totes.remove(at)
     if not @squeeze_in(edit fewer, emptied.pieces, @effort) { return }
     draft = fewer
   }
+}
+
+pub fn least_loaded(draft: Layout) -> Size? {
+  at = try draft.totes.find_min_by(tote => (tote.has_packed, load(tote, draft.empty)))
+  if draft.totes[at].has_packed { none } else { at }
 }
 
 // The shares of its lanes that a tote has used, added up.
