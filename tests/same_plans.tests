@@ -1,19 +1,27 @@
 // Shops each order with both the package and the reference planner, and compares them at each step.
 
 import random { Rng }
-import totes { Amounts, Cart, Item }
+import totes { Amounts, Cart, Item, Place }
 import ../bench/store { Order }
 import ./orders { Effort }
 import ./reference/planner
+
+// The usual search's plan stands, unless there's one that leaves out fewer.
+fn expect_no_worse(places: [Place], usual: [Place]) {
+  expect places == usual
+    or places.count(place => place is :no_room) < usual.count(place => place is :no_room)
+}
 
 // Every third substitute comes as two packs.
 fn expect_same_plans(order: Order, effort: Size) {
   var plan = totes.pack(order.items, order.cart, effort)
   var reference = planner.pack(order.items, order.cart, effort)
   expect plan.places == reference.places
+  expect_no_worse(plan.places, planner.usual_places(order.items, order.cart, effort))
   for id, offered in order.substitutes {
     if id == order.items.size / 2 {
       plan.improve(effort)
+      expect_no_worse(plan.places, reference.after_usual_search(effort))
       reference.improve(effort)
       expect plan.places == reference.places
     }

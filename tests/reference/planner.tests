@@ -20,6 +20,19 @@ pub fn pack(items: [Item], cart: Cart, effort: Size = default_effort) -> Plan {
   plan
 }
 
+// The places that `pack` would give if it stopped after the usual search.
+pub fn usual_places(items: [Item], cart: Cart, effort: Size) -> List<Place> {
+  scale = Scale(cart.limits)
+  plan = Plan { cart, items, places: items.map(item => starting_place(item, scale)) }
+  places = plan.after_usual_search(effort)
+  numbers = Plan { ..plan, places }.totes_in_use()
+  places.map(place => if place is :planned(tote) {
+    :planned(position(numbers, tote))
+  } else {
+    place
+  })
+}
+
 fn starting_place(item: Item, scale: Scale) -> Place {
   if scale.measure(item) is none { :too_big } else { :no_room }
 }
@@ -80,6 +93,15 @@ fn Plan.search(self, effort: Size) -> Layout {
   var (draft, unplaced) = @draft(@totes_in_use())
   loading.load(edit draft, unplaced, effort)
   draft
+}
+
+// Returns the places that the usual search gives by itself, with no more done about a short cart.
+pub fn Plan.after_usual_search(take self, effort: Size) -> List<Place> {
+  var (draft, unplaced) = @draft(@totes_in_use())
+  var searcher = Search(effort)
+  _ = searcher.pack(edit draft, unplaced)
+  @adopt(draft)
+  @places
 }
 
 fn Plan.draft(self, numbers: [Size]) -> (Layout, List<Piece>) {
