@@ -396,6 +396,14 @@ fn Plan.search(self, effort: Size) -> Layout {
   }
 
   var (draft, unplaced) = @draft(@totes_in_use(), 0)
+  prove every piece in unplaced {
+    has_piece(unplaced, piece.key()) and @places[piece.id] is :no_room
+  }
+
+  prove every each in draft.placed {
+    draft.holds(each.piece.key()) and @places[each.piece.id] is :planned(_)
+  }
+
   loading.load(edit draft, unplaced, effort)
   prove every id, place in @places {
     if place is :no_room and @totes_in_use().size + @places.size <= @cart.totes {

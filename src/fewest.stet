@@ -1,7 +1,7 @@
 // Leaves the fewest possible pieces off the cart, by trying every way. It's for small orders.
 
 import ../fit { Room }
-import ./layout { Layout, Piece }
+import ./layout { Key, Layout, Piece, has_piece }
 
 // An order of this many items has only about 20,000 ways to share out some of them.
 const max_items = 8
@@ -14,6 +14,8 @@ pub fn is_small(draft: Layout, left_out: Size) -> Bool {
 // Rearranges the draft, if there's any way to leave out fewer than `left_out` of the `optional`
 // pieces. Its other pieces may move, but they stay on the cart.
 pub fn choose(edit draft: Layout, optional: [Piece], left_out: Size) {
+  claim draft.differs_only_in(old draft, optional)
+
   var (better, _) = draft.without_pieces(optional)
   kept = better.take_all().sorted_by(piece => piece.id)
   pieces = kept + optional
@@ -21,6 +23,14 @@ pub fn choose(edit draft: Layout, optional: [Piece], left_out: Size) {
   for skips in 0..left_out {
     if not can_place(edit rooms, pieces, optional.size, skips, edit homes) { continue }
     for index, piece in pieces {
+      invariant every key: Key {
+        if better.holds(key) { has_piece(pieces, key) }
+      }
+
+      invariant every done in 0..min(index, pieces.size - optional.size) {
+        better.holds(pieces[done].key())
+      }
+
       if homes[index] is some(at) { better.add(piece, at) }
     }
 
@@ -39,6 +49,11 @@ fn can_place(
   skips: Size,
   edit homes: [Size?],
 ) -> Bool {
+  require homes.size == pieces.size
+  claim if result {
+    every index in 0..pieces.size - optional { homes[index] is not none }
+  }
+
   claim terminates
 
   piece = pieces.first() else return true

@@ -18,6 +18,10 @@ pub spec fn has_piece(pieces: [Piece], key: Key) -> Bool {
   any piece in pieces { piece.key() == key }
 }
 
+pub spec fn has_id(pieces: [Piece], id: Int) -> Bool {
+  any piece in pieces { piece.id == id }
+}
+
 // `base` is the room that the packed items leave. They aren't pieces, so a search can't move them.
 pub data Tote { number: Size, has_packed: Bool, base: Room }
 
@@ -72,6 +76,17 @@ pub spec fn Layout.holds(self, key: Key) -> Bool {
 
 pub spec fn Layout.holds_id(self, id: Int) -> Bool {
   any each in @placed { each.piece.id == id }
+}
+
+// It's for the same cart, and only these pieces have come or gone.
+pub spec fn Layout.differs_only_in(self, before: Layout, pieces: [Piece]) -> Bool {
+  @keeps_cart_of(before) and every key: Key {
+    if @holds(key) {
+      before.holds(key) or has_piece(pieces, key)
+    } else if before.holds(key) {
+      has_id(pieces, key.id)
+    }
+  }
 }
 
 // Whether any arrangement at all gets these pieces into its totes, along with those that it has.
@@ -137,11 +152,28 @@ pub fn Layout.without_tote(self, gone: Size) -> (Layout, List<Piece>) {
 // Returns a layout without any of these pieces. It also returns those that each tote loses, as
 // their positions in `pieces`.
 pub fn Layout.without_pieces(self, pieces: [Piece]) -> (Layout, List<List<Size>>) {
+  claim result.0.differs_only_in(self, pieces)
+
   var positions = Map<Size, Size>()
-  for position, piece in pieces { positions[piece.id] = position }
+  for position, piece in pieces {
+    invariant every id: Size {
+      if positions.has(id) { has_id(pieces, id) }
+    }
+
+    positions[piece.id] = position
+  }
+
   var rest = Layout(@empty, @max_totes, @totes, @placed.size)
   var lost = List<List<Size>>.filled(@totes.size, [])
-  for Placed { piece, at } in @placed {
+  for done, Placed { piece, at } in @placed {
+    invariant every key: Key {
+      if rest.holds(key) { @holds(key) }
+    }
+
+    invariant every each in @placed[..done] {
+      rest.holds(each.piece.key()) or has_id(pieces, each.piece.id)
+    }
+
     if positions.get(piece.id) is some(position) {
       lost[at].push(position)
     } else {

@@ -6,8 +6,8 @@
 
 import ../fit { Room }
 import ./lanes
-import ./layout { Layout, Piece }
-import ./search { Search }
+import ./layout { Key, Layout, Piece, has_piece }
+import ./search { Search, has_gained_from }
 
 // Leaving a piece out only helps in the lanes that run short, so those count for far more here.
 const lane_power = 4
@@ -26,9 +26,13 @@ type Stock { pieces: List<Piece>, least_from: List<u64>, bans: List<u64> }
 // Changes which of the `optional` pieces the draft has, but only to get more of them on. Its other
 // pieces may move, but they stay on the cart.
 pub fn choose(edit draft: Layout, optional: [Piece], effort: Size) {
+  claim draft.differs_only_in(old draft, optional)
+
   stock = Stock(optional, draft.empty)
   var left = Int(effort), is_stuck = false
   while left > 0 {
+    invariant draft.differs_only_in(old draft, optional)
+
     // It can pay for a tote to give up many small foods for a few cleaners, since those foods may
     // then take the place of one large one elsewhere. No tote would do that for its own sake.
     handed_over = if is_stuck { search.least_loaded(draft) } else { none }
@@ -47,6 +51,8 @@ pub fn choose(edit draft: Layout, optional: [Piece], effort: Size) {
 }
 
 fn Stock.new(optional: [Piece], empty: Room) -> Stock {
+  claim every key: Key { has_piece(result.pieces, key) == has_piece(optional, key) }
+
   var pieces = copy optional
   layout.rank(edit pieces, empty, lane_power)
   layout.sort_hardest_first(edit pieces)
@@ -79,6 +85,9 @@ fn common_bans(pieces: [Piece]) -> List<u64> {
 // Returns the draft with each tote refilled, and the pieces that are then left out, largest first.
 // The tote at `handed_over` goes first, and takes what's left out in place of its own.
 fn Stock.refill_all(self, draft: Layout, handed_over: Size?) -> (Layout, List<Piece>) {
+  claim result.0.differs_only_in(draft, @pieces)
+  claim every piece in result.1 { has_piece(@pieces, piece.key()) }
+
   var (next, held) = draft.without_pieces(@pieces)
   var waiting = List<Size>.filled_by(@pieces.size, position => position)
   remove_all(edit waiting, held.flat_map(own => own).sorted())
@@ -102,6 +111,8 @@ fn Stock.refill_all(self, draft: Layout, handed_over: Size?) -> (Layout, List<Pi
 // Gives a tote whichever load has the most pieces, and then the smallest. That may be its `own`
 // again, and any of those that it doesn't take join the `waiting` ones.
 fn Stock.refill(self, edit draft: Layout, at: Size, own: [Size], edit waiting: List<Size>) {
+  claim draft.keeps_cart_of(old draft) and has_gained_from(old draft, draft, @pieces)
+
   waiting = (waiting + own).sorted()
   var best = own.sorted()
   for bans in @bans {

@@ -40,7 +40,7 @@ pub fn Search.pack(edit self, edit draft: Layout, pieces: [Piece]) -> List<Piece
   claim draft.keeps_cart_of(old draft)
   claim has_gained_from(old draft, draft, pieces)
   claim if has_spares_for(old draft, pieces) {
-    every piece in pieces { draft.holds(piece.key()) }
+    result.is_empty() and every piece in pieces { draft.holds(piece.key()) }
   }
 
   var stranded = List<Piece>()
