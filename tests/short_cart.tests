@@ -52,3 +52,9 @@ test "bleach gets the tote of six small foods, if those can take the place of a 
   plan = totes.pack(foods + List.filled(4, bleach(100)), store_cart(2))
   expect plan.left_out() == [0]
 }
+
+test "choosing what to leave out stops by itself, whatever its effort" {
+  foods = List.filled(each(7, 70), weighing(each(2_000, 7_000)))
+  items = List.filled(3, bleach(1_100)) + foods
+  expect totes.pack(items, store_cart(2), 1 << 56).places == totes.pack(items, store_cart(2)).places
+}
