@@ -1,7 +1,7 @@
 # Notes
 
 ## Open questions
-None.
+- Does rule 7 have to hold when the first cart had fewer totes than items? Here it doesn't. If that cart was itself tight, `pack` can use fewer totes than it has, and a cart of just that many may then leave an item out. That happened to 1 of 3,000 heavy orders. Ruling it out would take a whole search for each size of cart.
 
 ## Rules that must always hold
 1. No tote holds more than its limit of weight, bulk, chilled space or fragile space.

@@ -71,6 +71,8 @@ These are from one core of an AMD EPYC. A store's day of 2,000 orders, each pack
 
 A search that spends all of the default effort takes about 1 ms, and the fit test alone runs about 5 billion times a second in a vectorized loop. The first pass takes time in proportion to items times totes, whatever the effort. Each move takes longer in a tote that has thousands of items.
 
+bench/short.stet has carts that are too small. On 1,000 store orders that are each one tote short, `pack` leaves out 2,118 items, where holding back the heaviest or the cleaners by hand leaves out 2,297. On an Intel Xeon, those take about 1 ms each, and 100,000 groceries for five totes take 0.06 s. The first round of refills takes time in proportion to items times totes, like the first pass.
+
 ## What's proved and what's tested
 ### Proved
 These hold for every call that returns, with any items, cart and effort. A panic doesn't count as returning, so see what's checked at run time, below.
@@ -91,15 +93,16 @@ Of the early stops (src/bound.stet, src/exhaust.stet and src/search.stet):
 - They never rule out a fit that exists, for any number of totes and items. A fit here is any way at all to get the unpacked items past the fit test, into the totes being tried (`can_fit` in src/packing.stet). So it's in rounded sizes.
 
 ### Checked at run time
-The moves and swaps themselves (src/racks.stet and `Trial.run`) aren't proved right, so their answer is checked on every call. Each item goes through the fit test before it's given a tote, and none may be missing. If the swaps overfilled a tote, mixed goods that clash or lost an item, the call would panic. The proofs about limits, clashes and keeping a tote rest on those checks.
+The moves and swaps themselves (src/racks.stet and `Trial.run`) aren't proved right, so their answer is checked on every call. Each item goes through the fit test before it's given a tote, and none may be missing. What's chosen for a short cart goes through the fit test in the same way. If the swaps overfilled a tote, mixed goods that clash or lost an item, the call would panic. The proofs about limits, clashes and keeping a tote rest on those checks.
 
 ### Only tested
 - That every call ends, and none panics. Generated orders and shops are run, and their plans checked against a plain model in real units.
-- That the search finds room on a tighter cart, and uses few totes. On small orders it's compared with trying every way. Items that have nowhere to go are added to orders that are known to fit, which must still get on.
+- That the search finds room on a tighter cart, and uses few totes. On small orders it's compared with trying every way. Items that aren't worth a tote are added to orders that are known to fit, which must still get on.
+- That a short cart leaves out few items. Orders of up to eight are compared with trying every subset, and store orders with holding items back by hand. No plan may leave out more than the first search's did.
 - That a cart with as many totes as `pack` asked for holds the order, on generated orders and efforts.
 - That the fit test lets in all that really fits, if no limit is over 32,767.
 - How totes are numbered, which one a substitute tries first, and the reason that `mark_packed` gives when it refuses.
-- That huge orders and crowded totes don't make a search run for minutes.
+- That huge orders and crowded totes don't make a search run for minutes, and that 100,000 items for five totes take under a second (test/short.sh).
 - That the vector code and the early stops never change a plan. Generated shops are compared step by step with a planner that has neither (tests/reference), and test/day.sh checks a whole day in the built program.
 - That the early stops do stop a hopeless search.
 - That the fit test has no branches. test/branches.sh reads the optimized machine code of `Room.fits`, and of the search's two vector loops. It skips itself on anything but x86-64.
