@@ -7,8 +7,6 @@
 // sizes has them clear. When sizes are subtracted from free space, a lane that runs short borrows
 // its own guard, so the borrow both marks that lane and never reaches the next one.
 
-import arrays
-
 pub const max_count = 0x7fff
 pub const guards: u64 = 0x8000_8000_8000_8000
 pub const no_tote: u64 = ~guards
@@ -30,8 +28,12 @@ pub fn split(word: u64) -> [Int; 4] { [get(word, 0), get(word, 1), get(word, 2),
 
 // Makes a word of sizes that has the smaller count in each lane.
 pub fn least(a: u64, b: u64) -> u64 {
-  counts = arrays.map([0, 1, 2, 3], lane => min(get(a, lane), get(b, lane)))
-  join(counts[0], counts[1], counts[2], counts[3])
+  join(
+    min(get(a, 0), get(b, 0)),
+    min(get(a, 1), get(b, 1)),
+    min(get(a, 2), get(b, 2)),
+    min(get(a, 3), get(b, 3)),
+  )
 }
 
 // Makes a word of free space that has room for exactly these sizes.
