@@ -1,15 +1,17 @@
 // Assigns a grocery order's items to the totes on a shopper's cart.
 //
-// An item's id is its position in the order, and totes are numbered from 0.
+// An item's id is its position in the order, and totes are numbered from 0. shared_cart.stet has
+// the plan for a cart that several orders share.
 
 pub module
 
-part totes_proof
+part shared_cart, totes_proof
 
 import ./fit { Parcel, Room, Scale }
 import ./src/goods
 import ./src/layout { Key, Layout, Piece, Placed, Tote, has_piece }
 import ./src/loading
+import ./src/owners { Owners }
 import ./src/search { Search }
 
 // Effort is roughly how many placements a search may try. This many take about a millisecond.

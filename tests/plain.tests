@@ -1,6 +1,6 @@
 // The spec's rules, in real units and with no bit tricks.
 
-import totes { Amounts, Item, Plan }
+import totes { Amounts, Item, Plan, SharedPlan }
 
 pub fn is_within(items: [Item], limits: Amounts) -> Bool {
   items.sum(item => item.size.weight) <= limits.weight
@@ -36,6 +36,30 @@ pub fn expect_sound(plan: Plan) {
   expect ids.sorted() == wanted
   for id in wanted {
     expect (plan.places[id] is :too_big) == not is_within([plan.items[id]], plan.cart.limits)
+  }
+}
+
+// What has to be true of a shared cart's plan after every call.
+pub fn expect_shared_sound(plan: SharedPlan) {
+  (items, places, limits) = (plan.items(), plan.places(), plan.cart().limits)
+  var ids = plan.left_out()
+  for tote in plan.totes_in_use() {
+    contents = plan.contents(tote)
+    expect tote < plan.cart().totes
+    expect is_safe(contents.map(id => items[id]), limits)
+    expect contents.all(id => plan.order_of(id) == plan.owner_of(tote))
+    ids.append(contents)
+  }
+
+  wanted = List.filled_by(items.size, id => id).filter(id => places[id] is not :replaced)
+  expect ids.sorted() == wanted
+  waiting = plan.waiting_orders()
+  for id in wanted {
+    is_too_big = not is_within([items[id]], limits)
+    waits = not is_too_big and waiting.any(order => plan.order_of(id) == order)
+    expect (places[id] is :too_big) == is_too_big
+    expect plan.is_waiting(id) == waits
+    expect (places[id].tote() is none) == (is_too_big or waits)
   }
 }
 

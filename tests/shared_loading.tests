@@ -1,0 +1,57 @@
+// Loads several orders onto one cart.
+
+import totes { Amounts, Item }
+import ./orders { by_weight, store_cart }
+import ./plain
+
+test "two small orders each get a tote of their own" {
+  plan = totes.pack_shared([by_weight([1_000]), by_weight([1_000, 1_000])], store_cart(3))
+  expect plan.places() == [:planned(0), :planned(1), :planned(1)]
+  expect [0, 1, 2].map(id => plan.order_of(id)) == [0, 1, 1]
+  expect [0, 1, 2].map(tote => plan.owner_of(tote)) == [0, 1, none]
+  expect plan.contents(1) == [1, 2] and plan.totes_in_use() == [0, 1]
+}
+
+test "forty orders are kept apart, though each uses all 32 kinds" {
+  order: List<Item> = [Item { size: Amounts { weight: 1, bulk: 0 }, kinds: 0xffff_ffff }]
+  plan = totes.pack_shared(List.filled(40, order), store_cart(40))
+  for number in 0..40 { expect plan.totes_of(number) == [number] }
+}
+
+test "an order that needs too many totes waits, and later ones still go on" {
+  two_totes = by_weight([7_000, 7_000])
+  plan = totes.pack_shared([two_totes, two_totes, by_weight([500, 13_000]), []], store_cart(3))
+  expect [0, 1, 2, 3].map(order => plan.totes_of(order)) == [[0, 1], [], [2], []]
+  expect plan.waiting_orders() == [1]
+  expect plan.left_out() == [2, 3, 5]
+  expect plan.left_out().filter(id => plan.is_waiting(id)) == [2, 3]
+  expect plan.places()[5] == :too_big
+  plain.expect_shared_sound(plan)
+}
+
+test "an order's need is what it takes after the search, and it goes on whole or not at all" {
+  order = by_weight(List.filled(6, 700) + List.filled(3, 3_900) + List.filled(9, 900))
+  four = totes.pack_shared([order, order], store_cart(4))
+  expect four.totes_of(0) == [0, 1] and four.totes_of(1) == [2, 3] and four.left_out() == []
+  plain.expect_shared_sound(four)
+
+  three = totes.pack_shared([order, order], store_cart(3))
+  expect three.waiting_orders() == [1] and three.owner_of(2) is none
+  expect three.left_out() == List<Size>.filled_by(18, offset => 18 + offset)
+  expect totes.pack_shared([order, order], store_cart(1)).waiting_orders() == [0, 1]
+}
+
+test "an item that's too big never makes its order wait, and is too big in one that does" {
+  plan = totes.pack_shared([by_weight([13_000]), [], by_weight([13_000, 1])], store_cart(0))
+  expect plan.waiting_orders() == [2]
+  expect plan.places() == [:too_big, :too_big, :no_room]
+}
+
+test "asking about an item, a tote or an order that doesn't exist finds nothing" {
+  plan = totes.pack_shared([by_weight([1])], store_cart(each(1, 1 << 56)))
+  unknown = each(Int.min_value(), -1, 1, Int.max_value())
+  expect plan.order_of(unknown) is none and not plan.is_waiting(unknown)
+  expect plan.places().get(unknown) is none
+  expect plan.owner_of(unknown) is none and plan.contents(unknown) == []
+  expect plan.totes_of(unknown) == []
+}
