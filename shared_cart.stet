@@ -32,6 +32,31 @@ pub fn SharedPlan.add_order(edit self, items: [Item], effort: Size = default_eff
   order
 }
 
+// Records that the shopper has put an item in its planned tote, and returns that tote.
+pub fn SharedPlan.mark_packed(edit self, id: Int) -> Size fails Refusal { @whole.mark_packed(id) }
+
+// Works as `Plan.substitute` does, among the totes of the item's order and then the spare ones. The
+// substitutes belong to that order. An item of a waiting order can only be dropped.
+pub fn SharedPlan.substitute(
+  edit self,
+  id: Int,
+  substitutes: [Item],
+  effort: Size = default_effort,
+) -> List<Size> fails Refusal {
+  order = @order_of(id) else fail :unknown_item
+  if @whole.places[id] is :replaced { fail :already_replaced }
+  if @orders[order].is_waiting and not substitutes.is_empty() { fail :left_out }
+
+  // No substitute can take more than one spare tote.
+  numbers = (@totes_of(order) + @owners.lowest_spare(substitutes.size)).sorted()
+  var own = @whole.excerpt(@orders[order].ids, numbers)
+  _ = own.substitute(position(@orders[order].ids, id), substitutes, effort)
+
+  new_ids = @add_items(order, substitutes)
+  @adopt(order, own, @orders[order].ids, numbers)
+  new_ids
+}
+
 pub fn SharedPlan.cart(self) -> Cart { @whole.cart }
 
 // Returns every order's items, indexed by id.
@@ -118,6 +143,13 @@ fn Plan.extend(edit self, items: [Item]) {
   scale = Scale(@cart.limits)
   @places.append(items.map(item => starting_place(item, scale)))
   @items.extend(items)
+}
+
+// Returns a plan of just these items, for a cart of just these totes. It numbers both from 0.
+fn Plan.excerpt(self, ids: [Size], numbers: [Size]) -> Plan {
+  items = ids.map(id => @items[id])
+  places = ids.map(id => @places[id].renumbered(tote => position(numbers, tote)))
+  Plan { cart: Cart { ..@cart, totes: numbers.size }, items, places }
 }
 
 // Copies in the places from a smaller plan, whose items are `ids` here and whose totes are

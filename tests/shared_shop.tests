@@ -1,0 +1,65 @@
+// Packs, substitutes and adds orders on a shared cart.
+
+import totes { SharedPlan }
+import ./orders { bleach, by_weight, store_cart, weighing }
+import ./plain
+
+fn shared_cart(count: Size, weights: [List<Size>]) -> SharedPlan {
+  totes.pack_shared(weights.map(order => by_weight(order)), store_cart(count))
+}
+
+test "a substitute takes a spare tote, and never room in another order's" {
+  var plan = shared_cart(3, [[6_000, 6_000], [6_000, 6_000]])
+  expect plan.mark_packed(0) == 0 and plan.mark_packed(2) == 1
+  expect plan.substitute(3, by_weight([7_000])) == [4]
+  expect plan.order_of(4) == 1 and plan.owner_of(2) == 1
+
+  expect plan.substitute(1, by_weight([4_000, 4_000])) fails :no_room
+  expect plan.places() == [:packed(0), :planned(0), :packed(1), :replaced, :planned(2)]
+  expect plan.items().size == 5 and plan.order_of(5) is none
+  plain.expect_shared_sound(plan)
+}
+
+test "an added order goes on past one that waits, and nothing else moves" {
+  var plan = totes.pack_shared([[weighing(500), bleach(1_100)], [weighing(500)]], store_cart(4))
+  expect plan.totes_of(0) == [0, 1] and plan.totes_of(1) == [2]
+  expect plan.mark_packed(2) == 2
+  before = copy plan.places()
+
+  expect plan.add_order(by_weight([7_000, 7_000])) == 2
+  expect plan.add_order(by_weight([2_000])) == 3
+  expect [3, 4, 5].map(id => plan.order_of(id)) == [2, 2, 3]
+  expect plan.waiting_orders() == [2]
+  expect plan.places() == before + [:no_room, :no_room, :planned(3)]
+}
+
+test "an item of a waiting order can only be dropped, even if it's too big" {
+  var plan = shared_cart(1, [[7_000, 13_000, 7_000]])
+  id = each(0, 1)
+  expect plan.mark_packed(id) fails :left_out
+  expect plan.substitute(id, [weighing(each(100, 13_000))]) fails :left_out
+  expect plan.substitute(id, []) == []
+  expect plan.mark_packed(id) fails :already_replaced
+  expect plan.substitute(id, [weighing(100)]) fails :already_replaced
+  expect plan.waiting_orders() == [0]
+}
+
+test "an emptied tote is spare for any order" {
+  var plan = shared_cart(3, [[1_000], [1_000], [6_000, 6_000]])
+  expect plan.substitute(0, []) == [] and plan.substitute(1, []) == []
+  expect plan.owner_of(0) is none and plan.totes_of(0) == []
+  expect plan.substitute(2, [weighing(7_000)]) == [4]
+  expect plan.totes_of(2) == [0, 2]
+  expect plan.totes_of(plan.add_order([weighing(1)])) == [1]
+  plain.expect_shared_sound(plan)
+}
+
+test "a shared cart refuses what a single order's would" {
+  var plan = shared_cart(2, [[1_000], [1_000]])
+  expect plan.mark_packed(each(-1, 2)) fails :unknown_item
+  expect plan.substitute(each(-1, 2), []) fails :unknown_item
+  expect plan.substitute(1, [weighing(13_000)]) fails :too_big
+  expect plan.mark_packed(1) == 1
+  expect plan.mark_packed(1) fails :already_packed
+  expect plan.substitute(1, []) fails :already_packed
+}
