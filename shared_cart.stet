@@ -57,6 +57,18 @@ pub fn SharedPlan.substitute(
   new_ids
 }
 
+// Tries to empty totes within each order, and then brings on each waiting order in turn if there
+// are enough spare totes for it. Each order gets the whole effort.
+pub fn SharedPlan.improve(edit self, effort: Size = default_effort) {
+  for order in 0..@orders.size {
+    if not @orders[order].is_waiting { @empty_totes(order, effort) }
+  }
+
+  for order in 0..@orders.size {
+    if @orders[order].is_waiting { @load(order, effort) }
+  }
+}
+
 pub fn SharedPlan.cart(self) -> Cart { @whole.cart }
 
 // Returns every order's items, indexed by id.
@@ -123,6 +135,13 @@ fn SharedPlan.load(edit self, order: Size, effort: Size) {
 
   @adopt(order, alone, ids, @owners.lowest_spare(need))
   @orders[order].is_waiting = false
+}
+
+fn SharedPlan.empty_totes(edit self, order: Size, effort: Size) {
+  numbers = @totes_of(order)
+  var own = @whole.excerpt(@orders[order].ids, numbers)
+  own.improve(effort)
+  @adopt(order, own, @orders[order].ids, numbers)
 }
 
 // Takes on an order's own plan. Of the totes in `numbers`, those that it uses become the order's,

@@ -1,4 +1,4 @@
-// Packs, substitutes and adds orders on a shared cart.
+// Shops a cart that several orders share.
 
 import totes { SharedPlan }
 import ./orders { bleach, by_weight, store_cart, weighing }
@@ -62,4 +62,57 @@ test "a shared cart refuses what a single order's would" {
   expect plan.mark_packed(1) == 1
   expect plan.mark_packed(1) fails :already_packed
   expect plan.substitute(1, []) fails :already_packed
+}
+
+test "improving brings a waiting order on, with the items that it still has" {
+  var plan = shared_cart(3, [[7_000, 7_000], [7_000, 7_000], [500, 13_000], []])
+  expect plan.mark_packed(2) fails :left_out
+  expect plan.substitute(2, [weighing(100)]) fails :left_out
+  expect plan.substitute(3, []) == [] and plan.substitute(4, []) == []
+  expect plan.owner_of(2) is none and plan.waiting_orders() == [1]
+
+  plan.improve()
+  expect plan.places()[2] == :planned(2) and plan.owner_of(2) == 1
+  expect plan.waiting_orders() == []
+  expect plan.substitute(5, [weighing(500)]) fails :no_room
+  plain.expect_shared_sound(plan)
+}
+
+// Order 0 has two totes that could be one, and orders 2 and 3 are waiting.
+fn half_empty_totes() -> SharedPlan {
+  var plan = shared_cart(3, [[7_000, 7_000, 5_000, 5_000], [1_000], [3_000], [2_000]])
+  expect plan.waiting_orders() == [2, 3]
+  expect plan.substitute(0, []) == [] and plan.substitute(1, []) == []
+  plan
+}
+
+test "a tote that improving empties goes to the first order that's waiting" {
+  var plan = half_empty_totes()
+  plan.improve()
+  expect plan.places()[2] == plan.places()[3]
+  expect plan.totes_of(0).size == 1 and (plan.totes_of(0) + plan.totes_of(2)).sorted() == [0, 1]
+  expect plan.places()[4] == :planned(2) and plan.waiting_orders() == [3]
+  plain.expect_shared_sound(plan)
+}
+
+test "nothing packed moves to make room for a waiting order" {
+  var plan = half_empty_totes()
+  for id in 2..=3 { _ = plan.mark_packed(id) }
+  before = copy plan.places()
+  plan.improve()
+  expect plan.places() == before and plan.waiting_orders() == [2, 3]
+}
+
+test "a waiting order gets a tote that improving empties in a later order" {
+  var plan = shared_cart(2, [[7_000, 7_000, 7_000], [7_000, 7_000, 5_000, 5_000]])
+  for id in 1..=4 { _ = plan.substitute(id, []) }
+  plan.improve()
+  expect plan.waiting_orders() == [] and plan.left_out() == []
+}
+
+test "an order with nothing left waits until the plan is improved" {
+  var plan = shared_cart(0, [[1_000]])
+  expect plan.substitute(0, []) == [] and plan.waiting_orders() == [0]
+  plan.improve()
+  expect plan.waiting_orders() == []
 }
