@@ -60,8 +60,9 @@ pub fn Tote.swap_cost(self, parcel: Parcel, to_beat: F64) -> F64? {
   cost
 }
 
-// `totes` has just the totes that are in use, in order of their numbers.
-pub data Layout { empty: Room, max_totes: Size, totes: List<Tote> = [] }
+// `totes` has just the totes that are in use, in order of their numbers. `taken` has the numbers of
+// those that other orders have, on a shared cart.
+pub data Layout { empty: Room, max_totes: Size, totes: List<Tote> = [], taken: List<Size> = [] }
 
 // Puts the piece in the first tote that it fits as things stand, and returns whether there was one.
 pub fn Layout.add_to_first_fit(edit self, piece: Piece) -> Bool {
@@ -72,19 +73,21 @@ pub fn Layout.add_to_first_fit(edit self, piece: Piece) -> Bool {
 
 // Puts the piece in a tote of its own, and returns whether the cart had one to spare.
 pub fn Layout.add_to_spare_tote(edit self, piece: Piece) -> Bool {
-  if @totes.size >= @max_totes { return false }
+  if @totes.size + @taken.size >= @max_totes { return false }
   number = @lowest_spare_number()
-  @totes.insert(number, Tote(number, @empty, []))
-  @totes[number].add(piece)
+  at = @totes.count(tote => tote.number < number)
+  @totes.insert(at, Tote(number, @empty, []))
+  @totes[at].add(piece)
   true
 }
 
 fn Layout.lowest_spare_number(self) -> Size {
-  for at, tote in @totes {
-    if tote.number != at { return at }
+  numbers = (@totes.map(tote => tote.number) + @taken).sorted()
+  for at, number in numbers {
+    if number != at { return at }
   }
 
-  @totes.size
+  numbers.size
 }
 
 // Returns the tote that each id's piece is in, if any.

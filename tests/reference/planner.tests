@@ -7,7 +7,8 @@ import ./layout { Layout, Piece, Tote }
 import ./loading
 import ./search { Search }
 
-pub data Plan { cart: Cart, items: List<Item>, places: List<Place> }
+// `taken` has the totes that other orders have, on a shared cart.
+pub data Plan { cart: Cart, items: List<Item>, places: List<Place>, taken: List<Size> = [] }
 
 pub fn pack(items: [Item], cart: Cart, effort: Size = default_effort) -> Plan {
   scale = Scale(cart.limits)
@@ -33,7 +34,7 @@ pub fn usual_places(items: [Item], cart: Cart, effort: Size) -> List<Place> {
   })
 }
 
-fn starting_place(item: Item, scale: Scale) -> Place {
+pub fn starting_place(item: Item, scale: Scale) -> Place {
   if scale.measure(item) is none { :too_big } else { :no_room }
 }
 
@@ -65,7 +66,7 @@ pub fn Plan.substitute(
   if new_places.has(:too_big) { fail :too_big }
 
   first_id = @items.size
-  var next = Plan { cart: @cart, items: @items + substitutes, places: @places + new_places }
+  var next = Plan { ..self, items: @items + substitutes, places: @places + new_places }
   next.places[id] = :replaced
 
   numbers = @totes_in_use()
@@ -115,7 +116,8 @@ fn Plan.draft(self, numbers: [Size]) -> (Layout, List<Piece>) {
     }
   }
 
-  var draft = Layout { empty: scale.empty_room(), max_totes: @cart.totes }, unplaced = List<Piece>()
+  var draft = Layout { empty: scale.empty_room(), max_totes: @cart.totes, taken: @taken }
+  var unplaced = List<Piece>()
   for at, number in numbers { draft.totes.push(Tote(number, draft.empty, packed[at])) }
   for piece in layout.rank(loose, draft.empty) {
     if @places[piece.id] is :planned(tote) {
