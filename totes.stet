@@ -5,7 +5,7 @@
 
 pub module
 
-part shared_cart, totes_proof
+part shared_cart, shared_cart_proof, totes_proof
 
 import ./fit { Parcel, Room, Scale }
 import ./src/goods
