@@ -53,13 +53,7 @@ pub fn pack_shared(orders: [List<Item>], cart: Cart, effort: Size = default_effo
   claim result.has_whole_orders()
 
   var plan = SharedPlan { whole: Plan { cart, items: [], places: [] }, owners: Owners(cart.totes) }
-  for done, items in orders {
-    invariant plan.cart() == cart and plan.items() == orders[..done].flat_map(each => each)
-    invariant plan.has_whole_orders()
-
-    _ = plan.add_order(items, effort)
-  }
-
+  for items in orders { _ = plan.add_order(items, effort) }
   plan
 }
 
@@ -143,14 +137,10 @@ pub fn SharedPlan.improve(edit self, effort: Size = default_effort) {
   claim @only_rearranges(old self)
 
   for order in 0..@orders.size {
-    invariant @only_rearranges(old self)
-
     if not @orders[order].is_waiting { @empty_totes(order, effort) }
   }
 
   for order in 0..@orders.size {
-    invariant @only_rearranges(old self)
-
     if @orders[order].is_waiting { @load(order, effort) }
   }
 }
@@ -237,6 +227,18 @@ pub fn SharedPlan.waiting_orders(self) -> List<Size> {
 // Adds items to an order, with no totes as yet, and returns their ids.
 fn SharedPlan.add_items(edit self, order: Size, items: [Item]) -> List<Size> {
   proved require order < @orders.size
+  claim @follows(old self) and @whole.items == old @whole.items + items
+  claim result.size == items.size
+    and every offset, id in result { id == old @whole.items.size + offset }
+  claim @orders.size == old @orders.size and @orders[order].ids == (old @orders)[order].ids + result
+  claim every number, was in old @orders { @orders[number].is_waiting == was.is_waiting }
+  claim every id, place in @whole.places {
+    if id < old @whole.places.size {
+      place == (old @whole.places)[id]
+    } else {
+      (place is :too_big | :no_room) and @order_by_id[id] == order
+    }
+  }
 
   ids = List<Size>.filled_by(items.size, offset => @whole.items.size + offset)
   @whole.extend(items)
@@ -292,7 +294,6 @@ fn SharedPlan.adopt(edit self, order: Size, own: Plan, ids: [Size], numbers: [Si
   }
 
   for at, tote in numbers {
-    invariant @owners.tote_count == old @owners.tote_count
     invariant every other: Size {
       numbers.has(other) or @owners.get(other) == (old @owners).get(other)
     }
@@ -326,7 +327,6 @@ fn Plan.excerpt(self, ids: [Size], numbers: [Size]) -> Plan {
 
   items = ids.map(id => @items[id])
   places = ids.map(id => @places[id].renumbered(tote => position(numbers, tote)))
-  prove every at, id in ids { corresponds(places[at], @places[id], numbers) }
   prove every tote: Size { goods.is_safe(items_in(items, places, tote), @cart.limits) } by {
     excerpted_tote_is_safe(self, items, places, ids, numbers, tote)
   }
@@ -341,9 +341,7 @@ fn Plan.merge(edit self, own: Plan, ids: [Size], numbers: [Size]) {
   claim @has_merged(old self, own, ids, numbers)
 
   for at, id in ids {
-    invariant @places.size == old @places.size
     invariant every done in 0..at { corresponds(own.places[done], @places[ids[done]], numbers) }
-    invariant every other, was in old @places { ids.has(other) or @places[other] == was }
 
     @places[id] = own.places[at].renumbered(tote => numbers[tote])
   }

@@ -73,8 +73,6 @@ proof fn excerpted_tote_is_safe(
     held = ids_in(places, tote).map(at => Int(ids[at]))
     fewer_are_safe(plan.items, held, ids_in(plan.places, number), plan.cart.limits)
     prove items_at(plan.items, held) == items_in(items, places, tote)
-  } else {
-    prove ids_in(places, tote).first() is none
   }
 }
 
