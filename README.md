@@ -1,5 +1,5 @@
 # Will It Fit the Tote
-A Stet package that assigns a grocery order's items to the totes on a shopper's cart. It keeps each tote within its limits, keeps incompatible goods apart, moves and swaps items to save totes, and fits substitutions in mid-shop without moving anything that's packed.
+A Stet package that assigns a grocery order's items to the totes on a shopper's cart. It keeps each tote within its limits, keeps incompatible goods apart, moves and swaps items to save totes, and fits substitutions in mid-shop without moving anything that's packed. Several customers' orders can share one cart.
 
 ## Using it
 Add this folder to your project with `stet add DIR grocery/totes`, where DIR is its path.
@@ -43,9 +43,65 @@ The search isn't exhaustive, so `:no_room` means that it found none. `pack`, `su
 
 When the cart can't take everything, items are only counted. Each counts as one, whatever its size or kind, so five bottles of bleach win over two sacks of rice. An order of up to eight items gets the best answer, if no limit is over 32,767 and the effort isn't 0. A large order may not.
 
-To ask how many totes an order takes, pack it for a cart that has a tote for each item. At the same effort, any cart with as many totes as that plan uses holds all of the same items.
+To ask how many totes an order takes, pack it for a cart that has a tote for each item. At the same effort, any cart with as many totes as that plan uses holds all of the same items. That isn't promised if the first cart had fewer totes than items.
 
 demo/main.stet is a longer example, which `stet build demo/main.stet -o tmp/demo` builds. To write a search of your own, import `grocery/totes/fit`, which is the fit test alone (fit.stet). If it has totes of several sizes, measure each item with each size's `Scale`. Nothing checks that, and an item that another `Scale` measured can overfill a tote.
+
+## Several orders on one cart
+`pack_shared` takes the orders most urgent first, and numbers them from 0. Item ids run on from one order to the next, and a tote only holds one order's goods.
+
+```stet
+import grocery/totes { Amounts, Cart, Item }
+
+fn weighing(weight: Size) -> Item { Item { size: Amounts { weight, bulk: 1_000 } } }
+
+fn main() {
+  cart = Cart { totes: 3, limits: Amounts { weight: 12_000, bulk: 30_000 } }
+  (water, rice, tea) = (weighing(9_000), weighing(5_000), weighing(250))
+  var plan = totes.pack_shared([[water, rice], [water, water], [tea]], cart)
+  for order in 0..3 { Console.print("Order {order} has totes {plan.totes_of(order)}") }
+  Console.print("Orders {plan.waiting_orders()} wait, so items {plan.left_out()} are left out")
+  Console.print("The tea is in tote {plan.mark_packed(4)}")
+
+  // There's only one pack of water, so drop the other two. That frees a tote for order 1.
+  _ = plan.substitute(0, [])
+  _ = plan.substitute(3, [])
+  plan.improve()
+  Console.print("Order 1 now has totes {plan.totes_of(1)}")
+
+  late = plan.add_order([rice])
+  if plan.waiting_orders().has(late) { Console.print("Order {late} waits for another walk") }
+}
+```
+
+It prints:
+
+```text
+Order 0 has totes [0, 1]
+Order 1 has totes []
+Order 2 has totes [2]
+Orders [1] wait, so items [2, 3] are left out
+The tea is in tote 2
+Order 1 now has totes [0]
+Order 3 waits for another walk
+```
+
+An order needs as many totes as `pack` would use for it alone, with a tote for each item. Each order in turn takes that many spare totes, lowest first. If there aren't enough it waits whole, and later orders may still go on. An item that's too big never makes its order wait. A tote that's emptied is spare again, for any order.
+
+| Call | What it does |
+|-|-|
+| `pack_shared(orders, cart)` | Makes a `SharedPlan`. |
+| `plan.add_order(items)` | Adds an order at any time, and returns its number. It goes on or waits, and nothing else moves. |
+| `plan.mark_packed(id)` | As above. An item of a waiting order is refused as `:left_out`. |
+| `plan.substitute(id, items)` | As above, among that order's totes and then the spare ones. An item of a waiting order can be dropped, but substitutes for it are refused as `:left_out`. |
+| `plan.improve()` | Tries to empty totes within each order, and then tries each waiting order in turn. Nothing else brings one on. |
+| `plan.cart()`, `plan.items()`, `plan.places()` | Give what a single order's plan has as fields. Here `:no_room` means that the item is waiting. |
+| `plan.contents(tote)`, `plan.left_out()`, `plan.totes_in_use()` | As above. |
+| `plan.is_waiting(id)` | Says whether an item is left out just because its order is waiting. |
+| `plan.order_of(id)`, `plan.owner_of(tote)` | Give the order that an item or a tote belongs to. A spare tote has none. |
+| `plan.totes_of(order)`, `plan.waiting_orders()` | List an order's totes, or the orders that are waiting. |
+
+Lists are in rising order. Asking about an item, a tote or an order that doesn't exist gives none, false or an empty list. For the place of an item that may not exist, use `plan.places().get(id)`. `pack_shared`, `add_order`, `substitute` and `improve` take an `effort`, and each order gets the whole of it.
 
 ## How it works
 A tote's free weight, bulk, chilled space and fragile space are four 15-bit lanes of one word, each under a guard bit. Subtracting an item's word clears the guard of any lane that's too small. A second word has the masks, so the whole test is:
@@ -57,6 +113,8 @@ Limits of up to 32,767 are exact. A larger one is counted in 2s, 5s, 10s or the 
 The search runs that test on eight totes at once with vector instructions (src/racks.stet). It stops early when it can show that there's no room for any of the items that it has yet to try, from the totals (src/bound.stet) or by trying every way (src/exhaust.stet). Until then, a hopeless item can spend half of the effort.
 
 If that search leaves anything out, `pack` and `improve` go on (src/loading.stet). A small order is tried in every way. A larger one is first packed as if there were plenty of totes, in case that takes few enough. If not, each tote is refilled with the smallest items that can share it, and moves and swaps gather the room that this frees. Each of those searches gets the effort afresh, so such a call may spend three or four times as much.
+
+On a shared cart, the same search is given one order at a time, and only the totes that the order may use (shared_cart.stet). So keeping customers apart takes none of the 32 kinds.
 
 ## Speed
 These are from one core of an AMD EPYC. A store's day of 2,000 orders, each packed and then shopped with substitutions, takes 0.43 s, or 0.59 s without AVX-512, in about 0.5 MB. `stet build bench/day.stet -o tmp/day` builds that, and `tmp/day 10` times ten days. The table is from bench/main.stet.
@@ -73,6 +131,8 @@ A search that spends all of the default effort takes about 1 ms, and the fit tes
 
 bench/short.stet has carts that are too small. On 1,000 store orders that are each one tote short, `pack` leaves out 2,118 items, where holding back the heaviest or the cleaners by hand leaves out 2,297. On an Intel Xeon, those take about 1 ms each, and 100,000 groceries for five totes take 0.06 s. The first round of refills takes time in proportion to items times totes, like the first pass.
 
+bench/sharing.stet loads 2,000 orders onto one cart. Orders of 70 items take 32 ms, against 30 ms to pack them one by one. Orders of one item take 1 ms, against 0.6 ms.
+
 ## What's proved and what's tested
 ### Proved
 These hold for every call that returns, with any items, cart and effort. A panic doesn't count as returning, so see what's checked at run time, below.
@@ -83,6 +143,14 @@ Of every plan that `pack`, `mark_packed`, `substitute` and `improve` give (totes
 - No call moves or replaces a packed item, and a call that's refused changes nothing.
 - Accepted substitutes all get a tote. In `substitute` and `improve`, every other item that had a tote still has one, though an unpacked one may move.
 - `pack` finds room for all that isn't too big if the cart has a tote for each item. `substitute` gives the right reason when it refuses, and never refuses for lack of room if there's a spare tote for each substitute. That's all that's proved about finding room.
+
+Of every plan for a shared cart (shared_cart.stet):
+- Two customers' goods never share a tote. A tote belongs to the order whose items are in it, and an empty one to nobody.
+- An order is on whole or waits whole, apart from items that are too big or were replaced. One that's on never goes back to waiting.
+- No tote is over a limit or has goods that clash. Unless it was replaced, every item is listed once, in one tote or else as left out.
+- No call moves or replaces a packed item, and a call that's refused changes nothing.
+- Accepted substitutes all get a tote and belong to the original's order, and no other order's items move. Adding an order moves nothing.
+- `add_order` never leaves an order waiting if there's a spare tote for each of its items. That's all that's proved about finding room.
 
 Of the fit test (fit.stet, src/lanes.stet):
 - The one subtraction gives the same answer as comparing each lane.
@@ -100,6 +168,8 @@ The moves and swaps themselves (src/racks.stet and `Trial.run`) aren't proved ri
 - That the search finds room on a tighter cart, and uses few totes. On small orders it's compared with trying every way. Items that aren't worth a tote are added to orders that are known to fit, which must still get on.
 - That a short cart leaves out few items. Orders of up to eight are compared with trying every subset, and store orders with holding items back by hand. No plan may leave out more than the first search's did.
 - That a cart with as many totes as `pack` asked for holds the order, on generated orders and efforts.
+- On a shared cart, which orders go on, which totes they take, where a substitute goes, and when and why one is refused. Generated shops are compared step by step with the planner in tests/reference. test/sharing.sh checks that loading 2,000 orders takes under twice as long as packing them one by one, plus 5 ms.
+- That the shared cart's example above prints what it shows (test/readme.sh).
 - That the fit test lets in all that really fits, if no limit is over 32,767.
 - How totes are numbered, which one a substitute tries first, and the reason that `mark_packed` gives when it refuses.
 - That huge orders and crowded totes don't make a search run for minutes, and that 100,000 items for five totes take under a second (test/short.sh).
