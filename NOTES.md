@@ -1,20 +1,21 @@
 # Notes
 
 ## Open questions
-- Should a waiting order stop waiting as soon as its last item is dropped, or all that it has left is too big? Here it waits until the plan is improved, since nothing else brings a waiting order on.
+- What should happen when an item's real weight would overfill its planned tote? Rule 1 forbids just recording it. Here unpacked items move out to make room, onto a spare tote if need be. If that can't be done, the call is refused as `TooHeavy`, even if the item would fit another tote.
 
 ## Rules that must always hold
 1. No tote holds more than its limit of weight, bulk, chilled space or fragile space.
 2. Goods that are marked incompatible never share a tote.
 3. Every item is in exactly one tote, or is reported as left out.
-4. Something that's already packed never moves, even to make room for a substitution.
+4. Something that's already packed never moves, even to make room for a substitution or a real weight.
 5. A call that's refused changes nothing.
 6. The fit test has no branches, so millions of placements can be tried each second.
 7. If `pack` uses N totes when the cart has a tote for each item, then at the same effort it finds room for all of those items on any cart of N totes or more. That isn't promised if the first cart had fewer totes than items.
 8. Once an item has a tote, no later call leaves it out to make room for others.
 9. Two customers' goods never share a tote.
 10. On a shared cart, an order is on whole or waits whole, apart from items that are too big or were replaced. An order that's on never goes back to waiting.
-11. A substitution never moves another order's items, and adding an order moves nothing.
+11. A substitution or a real weight never moves another order's items, and adding an order moves nothing.
+12. An item that was packed with a real weight has that weight from then on. Nothing else about any item ever changes.
 
 ## Other rules
 - The same calls always give the same plan.
@@ -29,7 +30,9 @@
 - An item that was left out can be substituted, unless its order is waiting. One that's packed can't be, and can't be packed twice.
 - A short cart for a single order takes as many items as it can. `pack` and `improve` only depart from their first search's plan if another leaves out fewer.
 - In `pack` and `improve`, each item that needs moves and swaps may spend at least an equal share of a quarter of the effort, however many hopeless items come before it. So each of their searches may overspend by about that much.
-- Room that a substitution frees only goes to left-out items when `improve` is called.
+- Room that a substitution or a real weight frees only goes to left-out items when `improve` is called.
+- A real weight that fits beside all that's planned for its tote moves nothing. It's rounded as a listed one is.
+- If it doesn't fit, the tote keeps those of its unpacked items that still do, hardest to place first. The rest are placed as substitutes are.
 
 ### On a shared cart
 - Orders are numbered from 0, most urgent first. Item ids run on from one order to the next, and a substitute or an added order takes the next ones.
@@ -37,6 +40,7 @@
 - Each order in turn goes on if its need is no more than the spare totes, and takes the lowest. Otherwise it waits, and doesn't hold back a later one.
 - A tote with nothing in it is spare, and belongs to nobody.
 - A substitute belongs to the original's order, and is placed among that order's totes and then the spare ones.
+- Items that make way for a real weight are placed in the same way.
 - An item that's too big is reported as too big, even in a waiting order, and never makes its order wait.
 - An item of a waiting order can be dropped. Packing it or giving it substitutes is refused as left out, even if it or a substitute is too big. Once it's dropped, those are refused as already replaced.
-- `improve` empties totes within every order, and only then tries the waiting orders in turn. Nothing else brings one on.
+- `improve` empties totes within every order, and only then tries the waiting orders in turn. Nothing else brings one on, even if it has nothing left to load.
