@@ -82,6 +82,7 @@ pub fn SharedPlan.mark_packed(edit self, id: Int) -> Size fails Refusal {
     @whole.places == (old @whole.places).with_item_at(id, :packed(result))
   }
 
+  claim @whole.items == old @whole.items
   claim if fails { identical(self, old self) }
 
   @whole.mark_packed(id)

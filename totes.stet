@@ -55,6 +55,14 @@ Refusal is Shown {
   }
 }
 
+// An item wasn't packed, since no room was found in its planned tote for its real weight. The plan
+// is just as it was.
+pub data TooHeavy { tote: Size }
+
+TooHeavy is Shown {
+  fn text(self) -> Text { "at its real weight, the item would overfill tote {@tote}" }
+}
+
 // `items` and `places` are both indexed by id, so every item has exactly one place.
 pub type Plan {
   pub readonly cart: Cart,
@@ -121,13 +129,27 @@ spec fn keeps_packed(before: Plan, after: Plan) -> Bool {
   }
 }
 
-// The cart and the items are the same, and no item that had a tote is now left out.
+// The items are the same, apart from the weight of one that has just been packed.
+spec fn keeps_items(before: Plan, after: Plan) -> Bool {
+  after.items.size >= before.items.size and every id, was in before.items {
+    after.items[id] == was
+      or (before.places[id] is :planned(_)
+        and after.places[id] is :packed(_)
+        and is_same_but_for_weight(after.items[id], was))
+  }
+}
+
+spec fn is_same_but_for_weight(a: Item, b: Item) -> Bool {
+  a.kinds == b.kinds
+    and a.avoids == b.avoids
+    and b.size == Amounts { ..a.size, weight: b.size.weight }
+}
+
+// The cart and the items are kept, and no item that had a tote is now left out.
 spec fn leaves_none_out(before: Plan, after: Plan) -> Bool {
-  after.cart == before.cart
-    and before.items.is_prefix_of(after.items)
-    and every id, place in before.places {
-      if place is :planned(_) { after.places[id] is not :too_big | :no_room }
-    }
+  after.cart == before.cart and keeps_items(before, after) and every id, place in before.places {
+    if place is :planned(_) { after.places[id] is not :too_big | :no_room }
+  }
 }
 
 // Finds a tote for each item, using as few totes as it can. Those that it can't place are in the
@@ -176,19 +198,54 @@ pub fn Plan.mark_packed(edit self, id: Int) -> Size fails Refusal {
   }
 
   claim every other, was in old @places { other == id or @places[other] == was }
+  claim @items == old @items
   claim if fails { identical(self, old self) }
 
+  tote = @planned_tote(id)
+  proof stays_safe(self, @items, @places.with_item_at(id, :packed(tote)))
+  @places[id] = :packed(tote)
+  tote
+}
+
+// Works as `mark_packed` does, and gives the item its real weight from then on.
+pub fn Plan.mark_packed_weighing(edit self, id: Int, weight: Size) -> Size
+    fails Refusal | TooHeavy {
+  tote = @planned_tote(id)
+  item = with_weight(@items[id], weight)
+  if weight > @items[id].size.weight {
+    others = @contents(tote).filter(other => other != id)
+    if not @fits_beside(item, others) { fail TooHeavy { tote } }
+  }
+
+  @items[id] = item
+  @places[id] = :packed(tote)
+  tote
+}
+
+fn Plan.planned_tote(self, id: Int) -> Size fails Refusal {
   place = @places.get(id) else fail :unknown_item
-  tote = match place {
-    :planned(number) => number
+  match place {
+    :planned(tote) => tote
     :packed(_) => fail :already_packed
     :replaced => fail :already_replaced
     :too_big | :no_room => fail :left_out
   }
+}
 
-  proof stays_safe(self, @items, @places.with_item_at(id, :packed(tote)))
-  @places[id] = :packed(tote)
-  tote
+fn with_weight(item: Item, weight: Size) -> Item {
+  Item { ..item, size: Amounts { ..item.size, weight } }
+}
+
+// Whether the item can share a tote with these others. Adding up real units wouldn't do, since a
+// later search has to get them all past the fit test, with their sizes rounded up.
+fn Plan.fits_beside(self, item: Item, others: [Size]) -> Bool {
+  scale = Scale(@cart.limits)
+  var room = scale.empty_room()
+  for id in others {
+    room = room.after(parcel_of(@items[id], scale)) else panic("an item doesn't fit its tote")
+  }
+
+  scale.measure(item) is some(parcel) and room.fits(parcel)
 }
 
 // Replaces an item that isn't packed with any number of substitutes, or drops it if there are none.

@@ -1,0 +1,85 @@
+// Gives an item's real weight as it's packed, in a single order.
+
+import totes { Amounts, Cart, Item, Plan, TooHeavy }
+import ./orders { by_weight, food, store_cart, weighing }
+import ./plain
+
+fn plan_for(count: Size, weights: [Size]) -> Plan {
+  totes.pack(by_weight(weights), store_cart(count))
+}
+
+test "a real weight is all that changes about an item" {
+  bleach: totes.Kinds = 2
+  size = Amounts { weight: 2_000, bulk: 2_500, chilled: 2_500 }
+  chicken = Item { size, kinds: food, avoids: bleach }
+  limits = Amounts { weight: 12_000, bulk: 30_000, chilled: 6_000 }
+  var plan = totes.pack([chicken, weighing(3_000)], Cart { totes: 1, limits })
+
+  expect plan.mark_packed_weighing(0, 1_850) == 0
+  expect plan.places == [:packed(0), :planned(0)]
+  expect plan.items
+    == [Item { ..chicken, size: Amounts { ..size, weight: 1_850 } }, weighing(3_000)]
+}
+
+test "a substitute gets the room that a light item leaves" {
+  var plan = plan_for(1, [6_000, 6_000])
+  expect plan.substitute(1, [weighing(7_000)]) fails :no_room
+  expect plan.mark_packed_weighing(0, 5_000) == 0
+  expect plan.substitute(1, [weighing(7_000)]) == [2]
+  expect plan.places[2] == :planned(0)
+}
+
+test "a heavy item leaves less room for a substitute" {
+  var plan = plan_for(1, [4_000, 4_000])
+  expect plan.mark_packed_weighing(0, 4_500) == 0
+  expect plan.substitute(1, [weighing(7_501)]) fails :no_room
+  expect plan.substitute(1, [weighing(7_500)]) == [2]
+  expect plan.places[2] == :planned(0)
+}
+
+test "a left-out item only gets the freed room when the plan is improved" {
+  var plan = plan_for(1, [5_000, 5_000, 8_000])
+  expect plan.left_out() == [2]
+  for id in 0..2 { expect plan.mark_packed_weighing(id, 2_000) == 0 }
+  expect plan.left_out() == [2]
+  plan.improve()
+  expect plan.places[2] == :planned(0)
+  plain.expect_sound(plan)
+}
+
+test "a real weight is refused for the same reasons as packing is" {
+  var plan = plan_for(1, [1_000, 1_000, 13_000])
+  expect plan.mark_packed(0) == 0 and plan.substitute(1, []) == []
+  weight = each(500, 13_000)
+  expect plan.mark_packed_weighing(0, weight) fails :already_packed
+  expect plan.mark_packed_weighing(1, weight) fails :already_replaced
+  expect plan.mark_packed_weighing(2, weight) fails :left_out
+  expect plan.mark_packed_weighing(each(-1, 3), weight) fails :unknown_item
+  expect plan.items == by_weight([1_000, 1_000, 13_000])
+}
+
+test "a real weight may fill a tote, but not overfill it or push an item off the cart" {
+  var plan = plan_for(1, [4_000, 4_000])
+  if each(false, true) { _ = plan.mark_packed(1) }
+  before = copy plan
+  expect plan.mark_packed_weighing(0, each(8_001, 12_001, 1 << 56)) fails TooHeavy { tote: 0 }
+  expect plan.items == before.items and plan.places == before.places
+  expect plan.mark_packed_weighing(0, 8_000) == 0
+  plain.expect_sound(plan)
+}
+
+// These totes count in 2s, so two odd weights that just fill one are over once they're rounded up.
+test "a real weight is rounded up as a listed one is" {
+  cart = Cart { totes: 1, limits: Amounts { weight: 40_000, bulk: 0 } }
+  var plan = totes.pack(by_weight([10_000, 19_999]), cart)
+  expect plan.mark_packed_weighing(0, 20_001) fails TooHeavy { tote: 0 }
+  expect plan.mark_packed_weighing(0, 19_999) == 0
+  plan.improve()
+  expect plan.items == by_weight([19_999, 19_999])
+}
+
+test "a refused weight is explained in its own words" {
+  var plan = plan_for(1, [1_000])
+  answer = "{plan.mark_packed_weighing(0, 12_001)}" catch refusal { "{refusal}" }
+  expect answer == "at its real weight, the item would overfill tote 0"
+}
