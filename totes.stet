@@ -207,18 +207,24 @@ pub fn Plan.mark_packed(edit self, id: Int) -> Size fails Refusal {
   tote
 }
 
-// Works as `mark_packed` does, and gives the item its real weight from then on.
-pub fn Plan.mark_packed_weighing(edit self, id: Int, weight: Size) -> Size
-    fails Refusal | TooHeavy {
+// Works as `mark_packed` does, and gives the item its real weight from then on. If that would
+// overfill its tote, planned items move to make room, so read their places again afterward.
+pub fn Plan.mark_packed_weighing(
+  edit self,
+  id: Int,
+  weight: Size,
+  effort: Size = default_effort,
+) -> Size fails Refusal | TooHeavy {
   tote = @planned_tote(id)
   item = with_weight(@items[id], weight)
-  if weight > @items[id].size.weight {
-    others = @contents(tote).filter(other => other != id)
-    if not @fits_beside(item, others) { fail TooHeavy { tote } }
+  if weight <= @items[id].size.weight
+      or @fits_beside(item, @contents(tote).filter(other => other != id)) {
+    @items[id] = item
+    @places[id] = :packed(tote)
+  } else {
+    self = @with_room_made(id, item, tote, effort) else fail TooHeavy { tote }
   }
 
-  @items[id] = item
-  @places[id] = :packed(tote)
   tote
 }
 
@@ -246,6 +252,26 @@ fn Plan.fits_beside(self, item: Item, others: [Size]) -> Bool {
   }
 
   scale.measure(item) is some(parcel) and room.fits(parcel)
+}
+
+// Returns the plan with `item` packed as item `id`, or none if it finds no room. The tote's other
+// planned items are taken out, and then placed as substitutes would be.
+fn Plan.with_room_made(self, id: Size, item: Item, tote: Size, effort: Size) -> Plan? {
+  if not @fits_beside(item, @ids_where(place => place == :packed(tote))) { return none }
+
+  var items = @items
+  var places = @places.map(place => if place == :planned(tote) { :no_room } else { place })
+  items[id] = item
+  places[id] = :packed(tote)
+  var next = Plan { cart: @cart, items, places }
+
+  numbers = @totes_in_use()
+  var (draft, unplaced) = next.draft(numbers, 0)
+  unplaced.retain(piece => @places[piece.id] is :planned(_))  // Left-out items wait for `improve`.
+  var searcher = Search(effort)
+  if not searcher.add_all(edit draft, unplaced, position(numbers, tote)) { return none }
+  next.adopt(draft)
+  next
 }
 
 // Replaces an item that isn't packed with any number of substitutes, or drops it if there are none.

@@ -68,6 +68,47 @@ test "a real weight may fill a tote, but not overfill it or push an item off the
   plain.expect_sound(plan)
 }
 
+test "a heavy item that still fits moves nothing" {
+  var plan = plan_for(3, [6_000, 5_000, 3_000])
+  expect plan.mark_packed_weighing(0, 7_000) == 0
+  expect plan.places == [:packed(0), :planned(0), :planned(1)]
+}
+
+test "a planned item makes way for a heavy one, in a tote that's in use if it can" {
+  var plan = plan_for(3, [6_000, 4_000, 2_000, 3_000])
+  expect plan.contents(0) == [0, 1, 2]
+  expect plan.mark_packed_weighing(0, 6_001) == 0
+  expect plan.places == [:packed(0), :planned(0), :planned(1), :planned(1)]
+  plain.expect_sound(plan)
+}
+
+test "items are swapped to make room, and without the effort for that they take a spare tote" {
+  var plan = plan_for(3, [7_000, 5_000, 4_500, 4_000, 2_500])
+  expect plan.contents(0) == [0, 1] and plan.contents(1) == [2, 3, 4]
+  var hurried = copy plan
+  expect plan.mark_packed_weighing(0, 7_500) == 0 and plan.totes_in_use() == [0, 1]
+  plain.expect_sound(plan)
+
+  expect hurried.mark_packed_weighing(0, 7_500, effort: 0) == 0
+  expect hurried.places == [:packed(0), :planned(2), :planned(1), :planned(1), :planned(1)]
+}
+
+test "nothing packed makes way for a heavy item, which keeps to its planned tote" {
+  var plan = plan_for(2, [6_000, 6_000])
+  expect plan.mark_packed(1) == 0
+  expect plan.mark_packed_weighing(0, 6_001) fails TooHeavy { tote: 0 }
+
+  // The shopper can still take it, as a substitute for itself.
+  expect plan.substitute(0, [weighing(6_001)]) == [2] and plan.mark_packed(2) == 1
+}
+
+test "making room for a heavy item brings no left-out item on" {
+  var plan = totes.pack(by_weight([11_500, 6_000, 6_000, 1_000]), store_cart(2), effort: 0)
+  expect plan.left_out() == [3] and plan.substitute(0, []) == []
+  expect plan.mark_packed_weighing(1, 7_000) == 1
+  expect plan.places == [:replaced, :packed(1), :planned(0), :no_room]
+}
+
 // These totes count in 2s, so two odd weights that just fill one are over once they're rounded up.
 test "a real weight is rounded up as a listed one is" {
   cart = Cart { totes: 1, limits: Amounts { weight: 40_000, bulk: 0 } }
