@@ -88,6 +88,28 @@ pub fn SharedPlan.mark_packed(edit self, id: Int) -> Size fails Refusal {
   @whole.mark_packed(id)
 }
 
+// Works as `Plan.mark_packed_weighing` does. Any items that make way stay among their order's totes
+// and then the spare ones.
+pub fn SharedPlan.mark_packed_weighing(
+  edit self,
+  id: Int,
+  weight: Size,
+  effort: Size = default_effort,
+) -> Size fails Refusal | TooHeavy {
+  tote = @whole.planned_tote(id)
+  order = @order_by_id[id]
+
+  // All that makes way comes from one tote, so it can't need more than one spare.
+  numbers = (@totes_of(order) + @owners.lowest_spare(1)).sorted()
+  var own = @whole.excerpt(@orders[order].ids, numbers)
+  _ = own.mark_packed_weighing(position(@orders[order].ids, id), weight, effort) catch TooHeavy(_) {
+    fail TooHeavy { tote }  // The order's own plan has another number for it.
+  }
+
+  @adopt(order, own, @orders[order].ids, numbers)
+  tote
+}
+
 // Works as `Plan.substitute` does, among the totes of the item's order and then the spare ones. The
 // substitutes belong to that order. An item of a waiting order can only be dropped.
 pub fn SharedPlan.substitute(
@@ -335,8 +357,8 @@ fn Plan.excerpt(self, ids: [Size], numbers: [Size]) -> Plan {
   Plan { cart: Cart { ..@cart, totes: numbers.size }, items, places }
 }
 
-// Copies in the places from a smaller plan, whose items are `ids` here and whose totes are
-// `numbers`.
+// Copies in the items and places from a smaller plan, whose items are `ids` here and whose totes
+// are `numbers`.
 fn Plan.merge(edit self, own: Plan, ids: [Size], numbers: [Size]) {
   proved require @can_merge(own, ids, numbers)
   claim @has_merged(old self, own, ids, numbers)
@@ -344,6 +366,7 @@ fn Plan.merge(edit self, own: Plan, ids: [Size], numbers: [Size]) {
   for at, id in ids {
     invariant every done in 0..at { corresponds(own.places[done], @places[ids[done]], numbers) }
 
+    @items[id] = own.items[at]
     @places[id] = own.places[at].renumbered(tote => numbers[tote])
   }
 

@@ -1,6 +1,6 @@
 // Shops a cart that several orders share.
 
-import totes { SharedPlan }
+import totes { SharedPlan, TooHeavy }
 import ./orders { bleach, by_weight, store_cart, weighing }
 import ./plain
 
@@ -115,4 +115,47 @@ test "an order with nothing left waits until the plan is improved" {
   expect plan.substitute(0, []) == [] and plan.waiting_orders() == [0]
   plan.improve()
   expect plan.waiting_orders() == []
+}
+
+test "a shared cart refuses a real weight for the same reasons as packing" {
+  var plan = shared_cart(1, [[1_000, 1_000, 13_000]])
+  expect plan.mark_packed(0) == 0 and plan.substitute(1, []) == []
+  expect plan.mark_packed_weighing(0, 500) fails :already_packed
+  expect plan.mark_packed_weighing(1, 500) fails :already_replaced
+  expect plan.mark_packed_weighing(2, 500) fails :left_out
+  expect plan.mark_packed_weighing(each(-1, 3), 500) fails :unknown_item
+  expect plan.items() == by_weight([1_000, 1_000, 13_000])
+}
+
+test "a waiting order only gets the room that a light item frees when the plan is improved" {
+  var plan = shared_cart(2, [[7_000, 7_000], [1_000]])
+  expect plan.mark_packed_weighing(2, 900) fails :left_out
+  expect plan.places()[0] == :planned(0)
+  expect plan.mark_packed_weighing(0, 5_000) == 0 and plan.waiting_orders() == [1]
+
+  plan.improve()
+  expect plan.places() == [:packed(0), :planned(0), :planned(1)] and plan.totes_of(1) == [1]
+  expect plan.items() == by_weight([5_000, 7_000, 1_000])
+  plain.expect_shared_sound(plan)
+}
+
+test "an item that weighs nothing still keeps its tote for its order" {
+  var plan = shared_cart(2, [[500], [800]])
+  expect plan.mark_packed_weighing(1, 0) == 1
+  expect plan.items() == by_weight([500, 0]) and plan.order_of(1) == 1 and plan.owner_of(1) == 1
+  expect plan.add_order([weighing(300)]) == 2
+  expect plan.order_of(2) == 2 and plan.waiting_orders() == [2]
+}
+
+test "what makes way for a heavy item takes a spare tote, and never room in another order's" {
+  var plan = shared_cart(3, [[1_000], [1_000], [6_000, 3_000, 3_000]])
+  before = copy plan
+  expect plan.mark_packed_weighing(2, 11_000) fails TooHeavy { tote: 2 }
+  expect plan.items() == before.items() and plan.places() == before.places()
+
+  expect plan.substitute(0, []) == []
+  expect plan.mark_packed_weighing(2, 11_000) == 2
+  expect plan.places() == [:replaced, :planned(1), :packed(2), :planned(0), :planned(0)]
+  expect plan.totes_of(2) == [0, 2]
+  plain.expect_shared_sound(plan)
 }
