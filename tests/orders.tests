@@ -23,6 +23,7 @@ pub fn store_cart(count: Size) -> Cart {
 pub type Little = Int where 0 <= it <= 9
 pub type FewKinds = Int where 0 <= it <= 5
 pub type FewTotes = Int where 0 <= it <= 6
+pub type RealWeight = Int where 0 <= it <= 16
 pub type Effort = Int where 0 <= it <= 1_000
 
 pub data Drawn { size: [Little; 4], kind: FewKinds, avoided: FewKinds? }

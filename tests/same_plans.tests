@@ -12,7 +12,8 @@ fn expect_no_worse(places: [Place], usual: [Place]) {
     or places.count(place => place is :no_room) < usual.count(place => place is :no_room)
 }
 
-// Every third substitute comes as two packs.
+// Every third substitute comes as two packs. Every fourth item turns out to weigh what the one
+// before it was listed at.
 fn expect_same_plans(order: Order, effort: Size) {
   var plan = totes.pack(order.items, order.cart, effort)
   var reference = planner.pack(order.items, order.cart, effort)
@@ -31,6 +32,14 @@ fn expect_same_plans(order: Order, effort: Size) {
       ids = "{plan.substitute(id, packs, effort)}" catch refusal { "{refusal}" }
       expected = "{reference.substitute(id, packs, effort)}" catch refusal { "{refusal}" }
       expect ids == expected and plan.places == reference.places
+    } else if id % 4 == 1 {
+      weight = order.items[id - 1].size.weight
+      tote = "{plan.mark_packed_weighing(id, weight, effort)}" catch refusal { "{refusal}" }
+      expected = "{reference.mark_packed_weighing(id, weight, effort)}" catch refusal {
+        "{refusal}"
+      }
+
+      expect tote == expected and plan.places == reference.places
     } else if plan.places[id] is :planned(_) {
       expect plan.mark_packed(id) == reference.mark_packed(id)
     }

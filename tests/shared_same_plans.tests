@@ -3,12 +3,17 @@
 
 import random { Rng }
 import totes { Cart, Item, SharedPlan }
-import ./orders { Drawn, Effort, FewTotes, small_cart }
+import ./orders { Drawn, Effort, FewTotes, RealWeight, small_cart }
 import ./plain
 import ./reference/sharing
 
 // The number picks one of the plan's ids, or the one just past them.
-type Step = mark_packed(u8) | substitute(u8, List<Drawn>) | add_order(List<Drawn>) | improve
+type Step =
+  | mark_packed(u8)
+  | weigh(u8, RealWeight)
+  | substitute(u8, List<Drawn>)
+  | add_order(List<Drawn>)
+  | improve
 
 fn items_of(drawn: [Drawn]) -> List<Item> { drawn.map(one => one.item()) }
 
@@ -18,6 +23,15 @@ fn take_step(edit plan: SharedPlan, edit reference: sharing.SharedPlan, step: St
       id = Int(pick) % (plan.items().size + 1)
       tote = "{plan.mark_packed(id)}" catch refusal { "{refusal}" }
       expected = "{reference.whole.mark_packed(id)}" catch refusal { "{refusal}" }
+      expect tote == expected
+    }
+    :weigh(pick, weight) => {
+      id = Int(pick) % (plan.items().size + 1)
+      tote = "{plan.mark_packed_weighing(id, weight, effort)}" catch refusal { "{refusal}" }
+      expected = "{reference.mark_packed_weighing(id, weight, effort)}" catch refusal {
+        "{refusal}"
+      }
+
       expect tote == expected
     }
     :substitute(pick, drawn) => {
@@ -76,13 +90,14 @@ fn draw_up_to(edit rng: Rng, most: Size) -> List<Drawn> {
 test "a long shop of a shared cart gets the same plans" (seed: u32) {
   var rng = random.new(seed), steps = List<(Step, Effort)>()
   drawn = List.filled_by(rng.between(2, 6), _ => draw_up_to(edit rng, 14))
-  for _ in 0..80 {
+  for _ in 0..96 {
     pick = u8(rng.below(256))
-    step: Step = match rng.below(20) {
+    step: Step = match rng.below(24) {
       0 => :add_order(draw_up_to(edit rng, 8))
       1..=2 => :improve
       3..=5 => :mark_packed(pick)
       6..=12 => :substitute(pick, [])
+      13..=16 => :weigh(pick, rng.below(17))
       else => :substitute(pick, draw_up_to(edit rng, 3))
     }
 

@@ -1,16 +1,26 @@
 // Takes a plan through a whole shop, and checks every rule after every step.
 
 import random
-import totes { Amounts, Cart, Item, Plan }
-import ./orders { Drawn, Effort, FewTotes, small_cart }
+import totes { Amounts, Cart, Item, Plan, TooHeavy }
+import ./orders { Drawn, Effort, FewTotes, RealWeight, small_cart }
 import ./plain
 
-// The number picks one of the plan's ids, or the one just past them.
-type Step = mark_packed(u8) | substitute(u8, List<Drawn>) | improve
+// The u8 picks one of the plan's ids, or the one just past them.
+type Step = mark_packed(u8) | weigh(u8, RealWeight) | substitute(u8, List<Drawn>) | improve
+
+// A real weight is drawn in fifteenths of the limit, rounded up.
+fn in_units(weight: RealWeight, cart: Cart) -> Size { weight * cart.limits.weight.ceil_div(15) }
 
 fn take_step(edit plan: Plan, step: Step, effort: Size, make: fn(Drawn) -> Item) {
   match step {
     :mark_packed(pick) => _ = plan.mark_packed(Int(pick) % (plan.items.size + 1))
+    :weigh(pick, weight) => {
+      id = Int(pick) % (plan.items.size + 1)
+      before = copy plan
+      tote = plan.mark_packed_weighing(id, in_units(weight, plan.cart), effort)
+      expect before.places[id] == :planned(tote) and plan.places[id] == :packed(tote)
+      expect plan.left_out() == before.left_out() and plan.items.size == before.items.size
+    }
     :substitute(pick, drawn) => {
       id = Int(pick) % (plan.items.size + 1)
       substitutes = drawn.map(one => make(one))
@@ -25,12 +35,18 @@ fn take_step(edit plan: Plan, step: Step, effort: Size, make: fn(Drawn) -> Item)
 
 fn check_step(edit plan: Plan, step: Step, effort: Size, make: fn(Drawn) -> Item) {
   before = copy plan
-  take_step(edit plan, step, effort, make) catch _ {
+  var items = copy plan.items
+  {
+    take_step(edit plan, step, effort, make)
+    if step is :weigh(pick, weight) {
+      items[Int(pick) % (items.size + 1)].size.weight = in_units(weight, plan.cart)
+    }
+  } catch _ {
     expect plan.places == before.places and plan.items == before.items
   }
 
   plain.expect_sound(plan)
-  expect plan.cart == before.cart and plan.items[..before.items.size] == before.items
+  expect plan.cart == before.cart and plan.items[..items.size] == items
   for id, was in before.places {
     is_named = step is :substitute(pick, _) and Int(pick) % (before.items.size + 1) == id
     match was {
@@ -80,11 +96,12 @@ test "a long shop keeps the rules when sizes have to be rounded" {
 
   items = List.filled_by(30, _ => enlarged(orders.draw(edit rng)))
   var plan = totes.pack(items, Cart { totes: 11, limits }, effort: 1_000)
-  for _ in 0..60 {
+  for _ in 0..72 {
     pick = u8(rng.below(256))
-    step: Step = match rng.below(5) {
+    step: Step = match rng.below(6) {
       0 => :improve
       1..=2 => :mark_packed(pick)
+      3 => :weigh(pick, rng.below(17))
       else => :substitute(pick, List.filled_by(rng.below(3), _ => orders.draw(edit rng)))
     }
 
@@ -124,5 +141,30 @@ test "in small orders, a substitute is refused only if trying every way would fa
     expect plan.substitute(0, loose[..1], effort: 3_000) == [7]
   } else {
     expect plan.substitute(0, loose[..1], effort: 3_000) fails :no_room
+  }
+}
+
+test "in small orders, a real weight is refused only if trying every way would fail" {
+  var rng = random.new(each(0..100))
+  var plan = totes.pack(List.filled_by(7, _ => orders.draw(edit rng).item()), small_cart(3), 1_000)
+  :planned(tote) = plan.places[0] else return
+  var heavy = copy plan.items[0]
+  heavy.size.weight += rng.between(1, 8)
+  var loose = List<Item>(), packed = List<List<Item>>.filled(3, [])
+  packed[tote].push(heavy)
+  for id in 1..plan.items.size {
+    if plan.places[id] is not :planned(_) { continue }
+    if rng.chance(0.3) {
+      packed[plan.mark_packed(id)].push(plan.items[id])
+    } else {
+      loose.push(plan.items[id])
+    }
+  }
+
+  limits = plan.cart.limits
+  if plain.is_safe(packed[tote], limits) and plain.can_add(loose, edit packed, limits) {
+    expect plan.mark_packed_weighing(0, heavy.size.weight, effort: 3_000) == tote
+  } else {
+    expect plan.mark_packed_weighing(0, heavy.size.weight, effort: 3_000) fails TooHeavy { tote }
   }
 }

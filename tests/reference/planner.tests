@@ -1,7 +1,7 @@
 // The planner with no shortcuts. The real one has to make exactly the same plans, so share no code
 // between the two but the fit test.
 
-import totes { Cart, Item, Place, Refusal, default_effort }
+import totes { Cart, Item, Place, Refusal, TooHeavy, default_effort }
 import totes/fit { Parcel, Scale }
 import ./layout { Layout, Piece, Tote }
 import ./loading
@@ -49,6 +49,42 @@ pub fn Plan.mark_packed(edit self, id: Int) -> Size fails Refusal {
 
   @places[id] = :packed(tote)
   tote
+}
+
+pub fn Plan.mark_packed_weighing(edit self, id: Int, weight: Size, effort: Size) -> Size
+    fails Refusal | TooHeavy {
+  var next = copy self
+  tote = next.mark_packed(id)
+  next.items[id].size.weight = weight
+  if not next.can_hold(place => place.tote() == tote) {
+    if not next.can_hold(place => place == :packed(tote)) { fail TooHeavy { tote } }
+    for edit place in next.places {
+      if place == :planned(tote) { place = :no_room }
+    }
+
+    numbers = @totes_in_use()
+    var (draft, unplaced) = next.draft(numbers)
+    unplaced.retain(piece => @places[piece.id] == :planned(tote))
+    var searcher = Search(effort)
+    if not searcher.add_all(edit draft, unplaced, numbers.find(tote)) { fail TooHeavy { tote } }
+    next.adopt(draft)
+  }
+
+  self = next
+  tote
+}
+
+// Whether one tote can hold all of the items whose places match.
+fn Plan.can_hold(self, matches: fn(Place) -> Bool) -> Bool {
+  scale = Scale(@cart.limits)
+  var room = scale.empty_room()
+  for id, place in @places {
+    if not matches(place) { continue }
+    parcel = scale.measure(@items[id]) else return false
+    room = room.after(parcel) else return false
+  }
+
+  true
 }
 
 pub fn Plan.substitute(

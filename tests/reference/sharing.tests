@@ -1,7 +1,7 @@
 // The reference planner's shared cart. Unlike the real one, it keeps no record of who has a tote,
 // and searches with the cart's own ids and tote numbers.
 
-import totes { Cart, Item, Refusal }
+import totes { Cart, Item, Refusal, TooHeavy }
 import totes/fit { Scale }
 import ./planner { Plan }
 
@@ -24,6 +24,15 @@ pub fn SharedPlan.add_order(edit self, items: [Item], effort: Size) -> Size {
 
   @load(order, effort)
   order
+}
+
+pub fn SharedPlan.mark_packed_weighing(edit self, id: Int, weight: Size, effort: Size) -> Size
+    fails Refusal | TooHeavy {
+  order = @order_by_id.get(id) else fail Refusal.unknown_item
+  var view = @seen_by(order)
+  tote = view.mark_packed_weighing(id, weight, effort)
+  @update(order, view)
+  tote
 }
 
 pub fn SharedPlan.substitute(edit self, id: Int, substitutes: [Item], effort: Size) -> List<Size>
