@@ -96,6 +96,18 @@ pub fn SharedPlan.mark_packed_weighing(
   weight: Size,
   effort: Size = default_effort,
 ) -> Size fails Refusal | TooHeavy {
+  claim if fails { identical(self, old self) }
+  claim if succeeds { @whole.has_weighed(old @whole, id, weight, result) }
+  claim if (old @whole.places).get(id) is some(:planned(planned))
+      and weight <= old @whole.items[id].size.weight {
+    succeeds and @whole.places == (old @whole.places).with_item_at(id, :packed(planned))
+  }
+
+  // No other order's items move.
+  claim every other, was in old @whole.places {
+    (old self).order_of(other) == (old self).order_of(id) or @whole.places[other] == was
+  }
+
   tote = @whole.planned_tote(id)
   order = @order_by_id[id]
 
@@ -346,7 +358,9 @@ fn Plan.extend(edit self, items: [Item]) {
 fn Plan.excerpt(self, ids: [Size], numbers: [Size]) -> Plan {
   proved require @can_excerpt(ids, numbers)
   claim @can_merge(result, ids, numbers)
-  claim every at, id in ids { corresponds(result.places[at], @places[id], numbers) }
+  claim every at, id in ids {
+    result.items[at] == @items[id] and corresponds(result.places[at], @places[id], numbers)
+  }
 
   items = ids.map(id => @items[id])
   places = ids.map(id => @places[id].renumbered(tote => position(numbers, tote)))
@@ -364,14 +378,17 @@ fn Plan.merge(edit self, own: Plan, ids: [Size], numbers: [Size]) {
   claim @has_merged(old self, own, ids, numbers)
 
   for at, id in ids {
-    invariant every done in 0..at { corresponds(own.places[done], @places[ids[done]], numbers) }
+    invariant every done in 0..at {
+      @items[ids[done]] == own.items[done]
+        and corresponds(own.places[done], @places[ids[done]], numbers)
+    }
 
     @items[id] = own.items[at]
     @places[id] = own.places[at].renumbered(tote => numbers[tote])
   }
 
   prove every tote: Size { goods.is_safe(items_in(@items, @places, tote), @cart.limits) } by {
-    merged_tote_is_safe(old self, own, @places, ids, numbers, tote)
+    merged_tote_is_safe(old self, own, @items, @places, ids, numbers, tote)
   }
 }
 

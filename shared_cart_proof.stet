@@ -34,23 +34,24 @@ spec fn Plan.can_excerpt(self, ids: [Size], numbers: [Size]) -> Bool {
     }
 }
 
-// `own` is a plan of just those items, for just those totes.
+// `own` is a plan of as many items, for just those totes.
 spec fn Plan.can_merge(self, own: Plan, ids: [Size], numbers: [Size]) -> Bool {
-  @can_excerpt(ids, numbers)
-    and own.cart.limits == @cart.limits
-    and own.items.size == ids.size
-    and every at, id in ids { own.items[at] == @items[id] }
+  @can_excerpt(ids, numbers) and own.cart.limits == @cart.limits and own.items.size == ids.size
 }
 
-// The items in `ids` are where `own` has them, and nothing else has changed.
+// The items in `ids` are as and where `own` has them, and nothing else has changed.
 spec fn Plan.has_merged(self, before: Plan, own: Plan, ids: [Size], numbers: [Size]) -> Bool {
   @cart == before.cart
-    and @items == before.items
+    and @places.size == before.places.size
     and own.places.size == ids.size
     and (every at, id in ids {
-      id < @places.size and corresponds(own.places[at], @places[id], numbers)
+      id < @places.size
+        and @items[id] == own.items[at]
+        and corresponds(own.places[at], @places[id], numbers)
     })
-    and every id, was in before.places { ids.has(id) or @places[id] == was }
+    and every id, was in before.places {
+      ids.has(id) or (@items[id] == before.items[id] and @places[id] == was)
+    }
 }
 
 // Each of an excerpt's totes has the items of one of the plan's.
@@ -80,22 +81,31 @@ proof fn excerpted_tote_is_safe(
 proof fn merged_tote_is_safe(
   before: Plan,
   own: Plan,
+  items: [Item],
   places: [Place],
   ids: [Size],
   numbers: [Size],
   tote: Size,
 ) {
   require before.can_merge(own, ids, numbers), places.size == before.places.size
-  require every at, id in ids { corresponds(own.places[at], places[id], numbers) }
-  require every id, was in before.places { ids.has(id) or places[id] == was }
-  claim goods.is_safe(items_in(before.items, places, tote), before.cart.limits)
+  require items.size == places.size
+  require every at, id in ids {
+    items[id] == own.items[at] and corresponds(own.places[at], places[id], numbers)
+  }
+
+  require every id, was in before.places {
+    ids.has(id) or (items[id] == before.items[id] and places[id] == was)
+  }
+
+  claim goods.is_safe(items_in(items, places, tote), before.cart.limits)
 
   if numbers.find(tote) is some(own_tote) {
     prove every id in ids_in(places, tote) { ids.has(id) }
     held = ids_in(places, tote).map(id => index_in(ids, id))
     fewer_are_safe(own.items, held, ids_in(own.places, own_tote), before.cart.limits)
-    prove items_at(own.items, held) == items_in(before.items, places, tote)
+    prove items_at(own.items, held) == items_in(items, places, tote)
   } else {
+    prove items_in(items, places, tote) == items_in(before.items, places, tote)
     fewer_are_safe(
       before.items,
       ids_in(places, tote),

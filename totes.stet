@@ -215,10 +215,29 @@ pub fn Plan.mark_packed_weighing(
   weight: Size,
   effort: Size = default_effort,
 ) -> Size fails Refusal | TooHeavy {
+  claim match (old @places).get(id) {
+    none => fails :unknown_item
+    some(:packed(_)) => fails :already_packed
+    some(:replaced) => fails :already_replaced
+    some(:too_big) | some(:no_room) => fails :left_out
+    some(:planned(_)) => succeeds or fails TooHeavy { .. }
+  }
+
+  claim if fails { identical(self, old self) }
+  claim if succeeds { @has_weighed(old self, id, weight, result) }
+
+  // An item that's no heavier than it was listed is never refused, and moves nothing.
+  claim if (old @places).get(id) is some(:planned(planned))
+      and weight <= old @items[id].size.weight {
+    succeeds and @places == (old @places).with_item_at(id, :packed(planned))
+  }
+
   tote = @planned_tote(id)
   item = with_weight(@items[id], weight)
-  if weight <= @items[id].size.weight
-      or @fits_beside(item, @contents(tote).filter(other => other != id)) {
+  if weight <= @items[id].size.weight or @fits_beside(item, @others_in(tote, id)) {
+    spec others = @others_in(tote, id)
+    proof lighter_is_safe(self, id, item, tote, others)
+    proof weighed_is_safe(self, id, item, tote, others, @places.with_item_at(id, :packed(tote)))
     @items[id] = item
     @places[id] = :packed(tote)
   } else {
@@ -226,6 +245,25 @@ pub fn Plan.mark_packed_weighing(
   }
 
   tote
+}
+
+// The item is packed in its planned tote, at this weight. Every other item is the same, and either
+// is where it was or has gone from one planned tote to another.
+spec fn Plan.has_weighed(self, before: Plan, id: Int, weight: Size, tote: Size) -> Bool {
+  before.places.get(id) == :planned(tote)
+    and @places.size == before.places.size
+    and @places[id] == :packed(tote)
+    and @items[id].size.weight == weight
+    and is_same_but_for_weight(@items[id], before.items[id])
+    and every other, was in before.places {
+      other == id
+        or (@items[other] == before.items[other]
+          and if was is :planned(_) {
+            @places[other] is :planned(_)
+          } else {
+            @places[other] == was
+          })
+    }
 }
 
 fn Plan.planned_tote(self, id: Int) -> Size fails Refusal {
@@ -238,6 +276,13 @@ fn Plan.planned_tote(self, id: Int) -> Size fails Refusal {
   }
 }
 
+fn Plan.others_in(self, tote: Size, id: Size) -> List<Size> {
+  claim lists_once(result, @places.size)
+  claim every other, place in @places { result.has(other) == (other != id and is_in(place, tote)) }
+
+  @contents(tote).filter(other => other != id)
+}
+
 fn with_weight(item: Item, weight: Size) -> Item {
   Item { ..item, size: Amounts { ..item.size, weight } }
 }
@@ -245,32 +290,51 @@ fn with_weight(item: Item, weight: Size) -> Item {
 // Whether the item can share a tote with these others. Adding up real units wouldn't do, since a
 // later search has to get them all past the fit test, with their sizes rounded up.
 fn Plan.fits_beside(self, item: Item, others: [Size]) -> Bool {
-  scale = Scale(@cart.limits)
-  var room = scale.empty_room()
-  for id in others {
-    room = room.after(parcel_of(@items[id], scale)) else panic("an item doesn't fit its tote")
+  claim if result {
+    goods.is_safe(others.map(id => @items[id]) + [item], @cart.limits)
   }
 
-  scale.measure(item) is some(parcel) and room.fits(parcel)
+  scale = Scale(@cart.limits)
+  var room = scale.empty_room()
+  for done, id in others {
+    invariant scale.has_let_in(room, others[..done].map(each => @items[each]))
+
+    other = parcel_of(@items[id], scale)
+    proof fit.lets_in_another(
+      scale,
+      room,
+      others[..done].map(each => @items[each]),
+      other,
+      @items[id],
+    )
+    room = room.after(other) else panic("an item doesn't fit its tote")
+  }
+
+  parcel = scale.measure(item) else return false
+  proof fit.lets_in_another(scale, room, others.map(id => @items[id]), parcel, item)
+  room.fits(parcel)
 }
 
 // Returns the plan with `item` packed as item `id`, or none if it finds no room. The tote's other
 // planned items are taken out, and then placed as substitutes would be.
 fn Plan.with_room_made(self, id: Size, item: Item, tote: Size, effort: Size) -> Plan? {
-  if not @fits_beside(item, @ids_where(place => place == :packed(tote))) { return none }
+  proved require @places.get(id) == :planned(tote) and is_same_but_for_weight(item, @items[id])
+  claim if result is some(next) {
+    next.cart == @cart and next.has_weighed(self, id, item.size.weight, tote)
+  }
+
+  packed = @ids_where(place => place == :packed(tote))
+  if not @fits_beside(item, packed) { return none }
 
   var items = @items
   var places = @places.map(place => if place == :planned(tote) { :no_room } else { place })
   items[id] = item
   places[id] = :packed(tote)
+  proof weighed_is_safe(self, id, item, tote, packed, places)
   var next = Plan { cart: @cart, items, places }
 
   numbers = @totes_in_use()
-  var (draft, unplaced) = next.draft(numbers, 0)
-  unplaced.retain(piece => @places[piece.id] is :planned(_))  // Left-out items wait for `improve`.
-  var searcher = Search(effort)
-  if not searcher.add_all(edit draft, unplaced, position(numbers, tote)) { return none }
-  next.adopt(draft)
+  next.adopt(try next.search_again(@places, numbers, position(numbers, tote), effort))
   next
 }
 
@@ -525,6 +589,35 @@ fn Plan.search_for(self, first_id: Size, numbers: [Size], home: Size?, effort: S
   prove every each in draft.placed {
     draft.holds(each.piece.key())
       and (each.piece.id >= first_id or @places[each.piece.id] is :planned(_))
+  }
+
+  draft
+}
+
+// Returns a layout that adds all the items that were planned in `before` and now have no room, and
+// no others, or none if it finds no room for them.
+fn Plan.search_again(self, before: [Place], numbers: [Size], home: Size, effort: Size) -> Layout? {
+  proved require @can_use(numbers) and before.size == @places.size
+  claim if result is some(draft) {
+    @is_drafted_in(draft) and every id, place in @places {
+      if place is :no_room { draft.holds_id(id) == (before[id] is :planned(_)) }
+    }
+  }
+
+  var (draft, unplaced) = @draft(numbers, 0)
+  unplaced.retain(piece => before[piece.id] is :planned(_))
+  prove every piece in unplaced { has_piece(unplaced, piece.key()) and @has_key(piece.key()) }
+  var searcher = Search(effort)
+  if not searcher.add_all(edit draft, unplaced, home) { return none }
+  prove every id, place in @places {
+    if place is :no_room and before[id] is :planned(_) { draft.holds_id(id) }
+  } by {
+    has_own_key(self, id)
+  }
+
+  prove every each in draft.placed {
+    draft.holds(each.piece.key())
+      and (before[each.piece.id] is :planned(_) or @places[each.piece.id] is :planned(_))
   }
 
   draft

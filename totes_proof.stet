@@ -159,6 +159,54 @@ proof fn one_more_is_safe(plan: Plan, id: Size, new_tote: Size) {
   }
 }
 
+// What's safe beside an item is still safe if that item is lighter.
+proof fn lighter_is_safe(plan: Plan, id: Size, item: Item, tote: Size, others: [Size]) {
+  require id < plan.places.size, is_in(plan.places[id], tote)
+  require is_same_but_for_weight(item, plan.items[id]), lists_once(others, plan.places.size)
+  require every other in others { other != id and is_in(plan.places[other], tote) }
+  claim if item.size.weight <= plan.items[id].size.weight {
+    goods.is_safe(others.map(other => plan.items[other]) + [item], plan.cart.limits)
+  }
+
+  ids = others.map(other => Int(other)) + [Int(id)]
+  fewer_are_safe(plan.items, ids, ids_in(plan.places, tote), plan.cart.limits)
+  prove items_at(plan.items, ids) == others.map(other => plan.items[other]) + [plan.items[id]]
+}
+
+// An item can change if it's then safe beside all that stays in its tote, and no tote gains any.
+proof fn weighed_is_safe(
+  plan: Plan,
+  id: Size,
+  item: Item,
+  own_tote: Size,
+  others: [Size],
+  places: [Place],
+) {
+  require places.size == plan.places.size, id < places.size, places[id] == :packed(own_tote)
+  require every other in others { other < places.size and other != id }
+  require every other, place in places {
+    (place.tote() is none or place.tote() == plan.places[other].tote())
+      and (other == id or not is_in(place, own_tote) or others.has(other))
+  }
+
+  require goods.is_safe(others.map(other => plan.items[other]) + [item], plan.cart.limits)
+  claim are_totes_safe(plan.items.with_item_at(id, item), places, plan.cart.limits)
+
+  items = plan.items.with_item_at(id, item)
+  prove every tote: Size {
+    goods.is_safe(items_in(items, places, tote), plan.cart.limits)
+  } by {
+    if tote == own_tote {
+      many = others.map(other => Int(other)) + [Int(id)]
+      prove items_at(items, many) == others.map(other => plan.items[other]) + [item]
+      fewer_are_safe(items, ids_in(places, tote), many, plan.cart.limits)
+    } else {
+      fewer_are_safe(plan.items, ids_in(places, tote), ids_in(plan.places, tote), plan.cart.limits)
+      prove items_in(items, places, tote) == items_in(plan.items, places, tote)
+    }
+  }
+}
+
 // Each of a tote's pieces went through the fit test, after the items in `first`.
 proof fn pieces_are_let_in(plan: Plan, base: Room, first: [Int], placed: [Placed], at: Int) {
   require every id in first { 0 <= id < plan.items.size }
