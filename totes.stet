@@ -297,16 +297,9 @@ fn Plan.fits_beside(self, item: Item, others: [Size]) -> Bool {
   scale = Scale(@cart.limits)
   var room = scale.empty_room()
   for done, id in others {
-    invariant scale.has_let_in(room, others[..done].map(each => @items[each]))
-
     other = parcel_of(@items[id], scale)
-    proof fit.lets_in_another(
-      scale,
-      room,
-      others[..done].map(each => @items[each]),
-      other,
-      @items[id],
-    )
+    spec held = others[..done].map(each => @items[each])
+    proof fit.lets_in_another(scale, room, held, other, @items[id])
     room = room.after(other) else panic("an item doesn't fit its tote")
   }
 
