@@ -33,19 +33,59 @@ fn main() {
 |-|-|
 | `pack(items, cart)` | Makes a plan that leaves out as few items, and then uses as few totes, as it can find. |
 | `plan.mark_packed(id)` | Fixes an item in its planned tote, and returns that tote. |
+| `plan.mark_packed_weighing(id, weight)` | Does the same, and gives the item its real weight. If that would overfill the tote, unpacked items move, or else it fails. |
 | `plan.substitute(id, items)` | Replaces an unpacked item with any number of others, or drops it. It fails unless they all get a tote. Unpacked items may move. |
 | `plan.improve()` | Adds as many as it can of the items that had no room, and then tries to empty totes. Unpacked items may move, but none comes off the cart. |
 | `plan.places[id]` | Is `:planned(tote)`, `:packed(tote)`, `:too_big`, `:no_room` or `:replaced`. |
 | `plan.contents(tote)`, `plan.left_out()` | List the ids in a tote, or those that have none. |
 | `plan.totes_in_use()` | Lists the totes that have anything in them. |
 
-The search isn't exhaustive, so `:no_room` means that it found none. `pack`, `substitute` and `improve` take an `effort`, which is roughly how many placements they may try. The default is a million, and with 0 they only use room that's already there.
+The search isn't exhaustive, so `:no_room` means that it found none. `pack`, `mark_packed_weighing`, `substitute` and `improve` take an `effort`, which is roughly how many placements they may try. The default is a million, and with 0 they only use room that's already there.
 
 When the cart can't take everything, items are only counted. Each counts as one, whatever its size or kind, so five bottles of bleach win over two sacks of rice. An order of up to eight items gets the best answer, if no limit is over 32,767 and the effort isn't 0. A large order may not.
 
 To ask how many totes an order takes, pack it for a cart that has a tote for each item. At the same effort, any cart with as many totes as that plan uses holds all of the same items. That isn't promised if the first cart had fewer totes than items.
 
 demo/main.stet is a longer example, which `stet build demo/main.stet -o tmp/demo` builds. To write a search of your own, import `grocery/totes/fit`, which is the fit test alone (fit.stet). If it has totes of several sizes, measure each item with each size's `Scale`. Nothing checks that, and an item that another `Scale` measured can overfill a tote.
+
+## Real weights
+Meat, cheese and loose produce are listed at a typical weight. Give the real one, in the same units, as the item is packed.
+
+```stet
+import grocery/totes { Amounts, Cart, Item, TooHeavy }
+
+fn weighing(weight: Size) -> Item { Item { size: Amounts { weight, bulk: 1_000 } } }
+
+fn main() {
+  cart = Cart { totes: 2, limits: Amounts { weight: 12_000, bulk: 30_000 } }
+  (turkey, chicken, rice) = (weighing(7_000), weighing(2_000), weighing(3_000))
+  var plan = totes.pack([turkey, chicken, rice], cart)
+  Console.print("The chicken is in tote {plan.mark_packed_weighing(1, 1_850)}")
+  Console.print("It weighs {plan.items[1].size.weight} g")
+
+  for weight in [10_500, 7_400] {
+    tote = plan.mark_packed_weighing(0, weight) catch TooHeavy(refusal) {
+      Console.print("Try a smaller turkey: {refusal}")
+      continue
+    }
+
+    Console.print("The turkey is in tote {tote}, and the rice is now {plan.places[2]}")
+  }
+}
+```
+
+It prints:
+
+```text
+The chicken is in tote 0
+It weighs 1850 g
+Try a smaller turkey: at its real weight, the item would overfill tote 0
+The turkey is in tote 0, and the rice is now planned(1)
+```
+
+The item always goes in its planned tote. From then on `plan.items` shows its real weight, and substituting and improving count it. Room that it frees only goes to left-out items when the plan is improved.
+
+If the real weight would overfill the tote, unpacked items move to make room, onto a spare tote as a last resort, so read their places again afterward. If no room is found, the call fails with `TooHeavy` and changes nothing. The shopper can then pick a lighter one, or substitute the item with itself at its real weight, which may go in another tote. Any other failure is the `Refusal` that `mark_packed` would give.
 
 ## Several orders on one cart
 `pack_shared` takes the orders most urgent first, and numbers them from 0. Item ids run on from one order to the next, and a tote only holds one order's goods.
@@ -93,6 +133,7 @@ An order needs as many totes as `pack` would use for it alone, with a tote for e
 | `pack_shared(orders, cart)` | Makes a `SharedPlan`. |
 | `plan.add_order(items)` | Adds an order at any time, and returns its number. It goes on or waits, and nothing else moves. |
 | `plan.mark_packed(id)` | As above. An item of a waiting order is refused as `:left_out`. |
+| `plan.mark_packed_weighing(id, weight)` | As above. Only that order's items move, among its totes and then the spare ones. |
 | `plan.substitute(id, items)` | As above, among that order's totes and then the spare ones. An item of a waiting order can be dropped, but substitutes for it are refused as `:left_out`. |
 | `plan.improve()` | Tries to empty totes within each order, and then tries each waiting order in turn. Nothing else brings one on. |
 | `plan.cart()`, `plan.items()`, `plan.places()` | Give what a single order's plan has as fields. Here `:no_room` means that the item is waiting. |
@@ -101,7 +142,7 @@ An order needs as many totes as `pack` would use for it alone, with a tote for e
 | `plan.order_of(id)`, `plan.owner_of(tote)` | Give the order that an item or a tote belongs to. A spare tote has none. |
 | `plan.totes_of(order)`, `plan.waiting_orders()` | List an order's totes, or the orders that are waiting. |
 
-Lists are in rising order. Asking about an item, a tote or an order that doesn't exist gives none, false or an empty list. For the place of an item that may not exist, use `plan.places().get(id)`. `pack_shared`, `add_order`, `substitute` and `improve` take an `effort`, and each order gets the whole of it.
+Lists are in rising order. Asking about an item, a tote or an order that doesn't exist gives none, false or an empty list. For the place of an item that may not exist, use `plan.places().get(id)`. `pack_shared`, `add_order`, `mark_packed_weighing`, `substitute` and `improve` take an `effort`, and each order gets the whole of it.
 
 ## How it works
 A tote's free weight, bulk, chilled space and fragile space are four 15-bit lanes of one word, each under a guard bit. Subtracting an item's word clears the guard of any lane that's too small. A second word has the masks, so the whole test is:
@@ -133,15 +174,19 @@ bench/short.stet has carts that are too small. On 1,000 store orders that are ea
 
 bench/sharing.stet loads 2,000 orders onto one cart. Orders of 70 items take 32 ms, against 30 ms to pack them one by one. Orders of one item take 1 ms, against 0.6 ms.
 
+bench/weighing.stet gives every item a real weight within a fifth of its listed one. That takes about 2 µs an item in orders of 70, and 2 to 3 ms in an order of 100,000.
+
 ## What's proved and what's tested
 ### Proved
 These hold for every call that returns, with any items, cart and effort. A panic doesn't count as returning, so see what's checked at run time, below.
 
-Of every plan that `pack`, `mark_packed`, `substitute` and `improve` give (totes.stet):
+Of every plan that `pack`, `mark_packed`, `mark_packed_weighing`, `substitute` and `improve` give (totes.stet):
 - No tote is over any of the four limits in your own units, despite the rounding. No tote has two goods that are incompatible. Every tote is one of the cart's.
 - Every item has exactly one place. Unless it was replaced, it's listed once, in one tote or else as left out, and it's called too big exactly when it's over a limit by itself. `totes_in_use` lists just the totes that have items.
 - No call moves or replaces a packed item, and a call that's refused changes nothing.
-- Accepted substitutes all get a tote. In `substitute` and `improve`, every other item that had a tote still has one, though an unpacked one may move.
+- An item that's given a real weight is packed in its planned tote, and has that weight from then on. Nothing else about any item changes, and the call brings no left-out item on.
+- A planned item that's no heavier than it was listed is never refused, and moves nothing. One that isn't planned is refused for the right reason.
+- Accepted substitutes all get a tote. In `mark_packed_weighing`, `substitute` and `improve`, every other item that had a tote still has one, though an unpacked one may move.
 - `pack` finds room for all that isn't too big if the cart has a tote for each item. `substitute` gives the right reason when it refuses, and never refuses for lack of room if there's a spare tote for each substitute. That's all that's proved about finding room.
 
 Of every plan for a shared cart (shared_cart.stet):
@@ -150,6 +195,7 @@ Of every plan for a shared cart (shared_cart.stet):
 - No tote is over a limit or has goods that clash. Unless it was replaced, every item is listed once, in one tote or else as left out.
 - No call moves or replaces a packed item, and a call that's refused changes nothing.
 - Accepted substitutes all get a tote and belong to the original's order, and no other order's items move. Adding an order moves nothing.
+- An item that's given a real weight is packed in its planned tote, and has that weight from then on. Nothing else about any item changes. The call moves no other order's items and brings no waiting order on. A planned item that's no heavier than it was listed is never refused, and moves nothing.
 - `add_order` never leaves an order waiting if there's a spare tote for each of its items. That's all that's proved about finding room.
 
 Of the fit test (fit.stet, src/lanes.stet):
@@ -166,10 +212,11 @@ The moves and swaps themselves (src/racks.stet and `Trial.run`) aren't proved ri
 ### Only tested
 - That every call ends, and none panics. Generated orders and shops are run, and their plans checked against a plain model in real units.
 - That the search finds room on a tighter cart, and uses few totes. On small orders it's compared with trying every way. Items that aren't worth a tote are added to orders that are known to fit, which must still get on.
+- That a heavier item than was listed is accepted when there's room, and what moves to make way for it. Small orders are compared with trying every way, and generated shops with the planner in tests/reference. test/weighing.sh runs a store's day and an order of 100,000.
 - That a short cart leaves out few items. Orders of up to eight are compared with trying every subset, and store orders with holding items back by hand. No plan may leave out more than the first search's did.
 - That a cart with as many totes as `pack` asked for holds the order, on generated orders and efforts.
-- On a shared cart, which orders go on, which totes they take, where a substitute goes, and when and why one is refused. Generated shops are compared step by step with the planner in tests/reference. test/sharing.sh checks that loading 2,000 orders takes under twice as long as packing them one by one, plus 5 ms.
-- That the shared cart's example above prints what it shows (test/readme.sh).
+- On a shared cart, which orders go on, which totes they take, where a substitute goes, and when and why a substitute or a real weight is refused. Generated shops are compared step by step with the planner in tests/reference. test/sharing.sh checks that loading 2,000 orders takes under twice as long as packing them one by one, plus 5 ms.
+- That the examples of real weights and a shared cart print what they show (test/readme.sh).
 - That the fit test lets in all that really fits, if no limit is over 32,767.
 - How totes are numbered, which one a substitute tries first, and the reason that `mark_packed` gives when it refuses.
 - That huge orders and crowded totes don't make a search run for minutes, and that 100,000 items for five totes take under a second (test/short.sh).
