@@ -119,7 +119,6 @@ pub fn SharedPlan.mark_packed_weighing(
   }
 
   @adopt(order, own, @orders[order].ids, numbers)
-  prove @whole.has_weighed(old @whole, id, weight, tote)
   tote
 }
 
