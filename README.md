@@ -178,33 +178,36 @@ bench/weighing.stet gives every item a real weight within a fifth of its listed 
 
 ## What's proved and what's tested
 ### Proved
-These hold for every call that returns, with any items, cart and effort. A panic doesn't count as returning, so see what's checked at run time, below.
+These hold for every call that returns, with any items, cart and effort. That no call panics is only tested. When the search swaps items, the rules on limits, clashes and keeping a tote are checked on every call, which panics if they're broken (see "Checked at run time").
 
 Of every plan that `pack`, `mark_packed`, `mark_packed_weighing`, `substitute` and `improve` give (totes.stet):
 - No tote is over any of the four limits in your own units, despite the rounding. No tote has two goods that are incompatible. Every tote is one of the cart's.
 - Every item has exactly one place. Unless it was replaced, it's listed once, in one tote or else as left out, and it's called too big exactly when it's over a limit by itself. `totes_in_use` lists just the totes that have items.
 - No call moves or replaces a packed item, and a call that's refused changes nothing.
 - An item that's given a real weight is packed in its planned tote, and has that weight from then on. Nothing else about any item changes, and the call brings no left-out item on.
-- A planned item that's no heavier than it was listed is never refused, and moves nothing. One that isn't planned is refused for the right reason.
+- A real weight that's no more than the listed one is always accepted for a planned item, and moves nothing. If the item isn't planned, a real weight is refused for the right reason.
 - Accepted substitutes all get a tote. In `mark_packed_weighing`, `substitute` and `improve`, every other item that had a tote still has one, though an unpacked one may move.
 - `pack` finds room for all that isn't too big if the cart has a tote for each item. `substitute` gives the right reason when it refuses, and never refuses for lack of room if there's a spare tote for each substitute. That's all that's proved about finding room.
 
 Of every plan for a shared cart (shared_cart.stet):
-- Two customers' goods never share a tote. A tote belongs to the order whose items are in it, and an empty one to nobody.
+- Two orders' goods never share a tote. A tote belongs to the order whose items are in it, and an empty one to nobody.
+- An item belongs to the order that `add_order` added it in, and never changes orders. That `pack_shared` puts each item in the right customer's order is only tested.
 - An order is on whole or waits whole, apart from items that are too big or were replaced. One that's on never goes back to waiting.
-- No tote is over a limit or has goods that clash. Unless it was replaced, every item is listed once, in one tote or else as left out.
+- No tote is over a limit or has goods that clash.
+- Every item that isn't marked as replaced is listed once, in one tote or else as left out. It's only tested that no item gets that mark unless you substitute or drop it.
 - No call moves or replaces a packed item, and a call that's refused changes nothing.
 - Accepted substitutes all get a tote and belong to the original's order, and no other order's items move. Adding an order moves nothing.
-- An item that's given a real weight is packed in its planned tote, and has that weight from then on. Nothing else about any item changes. The call moves no other order's items and brings no waiting order on. A planned item that's no heavier than it was listed is never refused, and moves nothing.
+- An item that's given a real weight is packed in its planned tote, and has that weight from then on. Nothing else about any item changes. The call moves no other order's items and brings no waiting order on.
+- A real weight that's no more than the listed one is always accepted for a planned item, and moves nothing.
 - `add_order` never leaves an order waiting if there's a spare tote for each of its items. That's all that's proved about finding room.
 
 Of the fit test (fit.stet, src/lanes.stet):
 - The one subtraction gives the same answer as comparing each lane.
 - Whatever it lets into a tote is within the limits and has no clash. That holds in a search of your own too, if one `Scale` measured both the tote and its items (proved.stet).
-- The search uses that same code. The exhaustive check's vector loop gives the same answers as `Room.fits`, and the swap search's loop marks a tote as closed to an item that the packed items leave no room for, or clash with. What that loop works out about unpacked items isn't proved.
+- The search has two vector loops that run the test eight at a time. The one for trying every way gives the same answers as `Room.fits`. The one for swaps rules out any tote whose packed items clash with the item or leave it no room. What it works out about unpacked items isn't proved.
 
-Of the early stops (src/bound.stet, src/exhaust.stet and src/search.stet):
-- They never rule out a fit that exists, for any number of totes and items. A fit here is any way at all to get the unpacked items past the fit test, into the totes being tried (`can_fit` in src/packing.stet). So it's in rounded sizes.
+Of the early stops, which end a hopeless search (src/bound.stet, src/exhaust.stet and src/search.stet):
+- When they say that items can't fit, no arrangement of the unpacked items gets them into the totes being tried. That goes by rounded sizes (`can_fit` in src/packing.stet). It's only tested that the search asks them about every item that it then gives up on.
 
 ### Checked at run time
 The moves and swaps themselves (src/racks.stet and `Trial.run`) aren't proved right, so their answer is checked on every call. Each item goes through the fit test before it's given a tote, and none may be missing. What's chosen for a short cart goes through the fit test in the same way. If the swaps overfilled a tote, mixed goods that clash or lost an item, the call would panic. The proofs about limits, clashes and keeping a tote rest on those checks.
