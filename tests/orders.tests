@@ -19,6 +19,11 @@ pub fn store_cart(count: Size) -> Cart {
   Cart { totes: count, limits: Amounts { weight: 12_000, bulk: 0 } }
 }
 
+// Each tote holds 12 kg and 30 liters, of which 6 are chilled.
+pub fn grocery_cart(count: Size) -> Cart {
+  Cart { totes: count, limits: Amounts { weight: 12_000, bulk: 30_000, chilled: 6_000 } }
+}
+
 // Generated items are drawn from these few values, so that they often fill a tote or clash.
 pub type Little = Int where 0 <= it <= 9
 pub type FewKinds = Int where 0 <= it <= 5
