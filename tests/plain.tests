@@ -72,6 +72,27 @@ pub fn expect_no_easy_room(plan: Plan) {
   }
 }
 
+// None of these items could come off the cart so that two left-out ones fit its tote. The limits
+// mustn't need rounding.
+pub fn expect_no_trade(plan: Plan, ids: [Size]) {
+  // Items that are alike have the same answer, so two of each product are enough.
+  var left_out = List<Item>(), tried = List<(Item, Size)>()
+  for id in plan.left_out() {
+    if left_out.count(item => item == plan.items[id]) < 2 { left_out.push(plan.items[id]) }
+  }
+
+  for id in ids {
+    tote = plan.places[id].tote() else continue
+    if tried.has((plan.items[id], tote)) { continue }
+    tried.push((plan.items[id], tote))
+    rest = plan.contents(tote).filter(other => other != id).map(other => plan.items[other])
+    fitting = left_out.filter(item => is_safe(rest + [item], plan.cart.limits))
+    for at, first in fitting {
+      for second in fitting[..at] { expect not is_safe(rest + [first, second], plan.cart.limits) }
+    }
+  }
+}
+
 // Whether there's any way at all to add the items to these totes. It tries every one.
 pub fn can_add(items: [Item], edit loads: [List<Item>], limits: Amounts) -> Bool {
   item = items.first() else return true
