@@ -16,6 +16,7 @@
 10. On a shared cart, an order is on whole or waits whole, apart from items that are too big or were replaced. An order that's on never goes back to waiting.
 11. A substitution or a real weight never moves another order's items, and adding an order moves nothing.
 12. An item that was packed with a real weight has that weight from then on. Nothing else about any item ever changes.
+13. After `pack`, no item could come off the cart so that two left-out ones fit its tote. After `improve`, that's so of the items that it brought on. This is promised for up to 200 items, at the default effort, with no limit over 32,767.
 
 ## Other rules
 - The same calls always give the same plan.
@@ -29,6 +30,7 @@
 - A substitute tries the original's tote, then the others in use, then moves and swaps, and last a spare tote.
 - An item that was left out can be substituted, unless its order is waiting. One that's packed can't be, and can't be packed twice.
 - A short cart for a single order takes as many items as it can. `pack` and `improve` only depart from their first search's plan if another leaves out fewer.
+- Trades of one item for two come last, and the hardest item to place gives way first. It goes in another tote if one has room. With up to 200 items to choose from, any effort but 0 makes them all. With more, they stop when the effort is spent.
 - In `pack` and `improve`, each item that needs moves and swaps may spend at least an equal share of a quarter of the effort, however many hopeless items come before it. So each of their searches may overspend by about that much.
 - Room that a substitution or a real weight frees only goes to left-out items when `improve` is called.
 - A real weight that fits beside all that's planned for its tote moves nothing. It's rounded as a listed one is.

@@ -44,6 +44,8 @@ The search isn't exhaustive, so `:no_room` means that it found none. `pack`, `ma
 
 When the cart can't take everything, items are only counted. Each counts as one, whatever its size or kind, so five bottles of bleach win over two sacks of rice. An order of up to eight items gets the best answer, if no limit is over 32,767 and the effort isn't 0. A large order may not.
 
+No plain trade is missed, though. After `pack`, no item could come off the cart so that two left-out ones fit its tote, with nothing else moving. After `improve`, that's so of the items that it brought on, since the others keep a tote. This holds for orders of up to 200 items, at the default effort, with no limit over 32,767. A larger order makes such trades until its effort is spent.
+
 To ask how many totes an order takes, pack it for a cart that has a tote for each item. At the same effort, any cart with as many totes as that plan uses holds all of the same items. That isn't promised if the first cart had fewer totes than items.
 
 demo/main.stet is a longer example, which `stet build demo/main.stet -o tmp/demo` builds. To write a search of your own, import `grocery/totes/fit`, which is the fit test alone (fit.stet). If it has totes of several sizes, measure each item with each size's `Scale`. Nothing checks that, and an item that another `Scale` measured can overfill a tote.
@@ -153,7 +155,7 @@ Limits of up to 32,767 are exact. A larger one is counted in 2s, 5s, 10s or the 
 
 The search runs that test on eight totes at once with vector instructions (src/racks.stet). It stops early when it can show that there's no room for any of the items that it has yet to try, from the totals (src/bound.stet) or by trying every way (src/exhaust.stet). Until then, a hopeless item can spend half of the effort.
 
-If that search leaves anything out, `pack` and `improve` go on (src/loading.stet). A small order is tried in every way. A larger one is first packed as if there were plenty of totes, in case that takes few enough. If not, each tote is refilled with the smallest items that can share it, and moves and swaps gather the room that this frees. Each of those searches gets the effort afresh, so such a call may spend three or four times as much.
+If that search leaves anything out, `pack` and `improve` go on (src/loading.stet). A small order is tried in every way. A larger one is first packed as if there were plenty of totes, in case that takes few enough. If not, each tote is refilled with the smallest items that can share it, and moves and swaps gather the room that this frees. Last, one item is traded for two wherever they'd fit its tote (src/trade.stet). Each of those searches gets the effort afresh, so such a call may spend four or five times as much. With up to 200 items, the trades aren't limited by the effort.
 
 On a shared cart, the same search is given one order at a time, and only the totes that the order may use (shared_cart.stet). So keeping customers apart takes none of the 32 kinds.
 
@@ -217,6 +219,7 @@ The moves and swaps themselves (src/racks.stet and `Trial.run`) aren't proved ri
 - That the search finds room on a tighter cart, and uses few totes. On small orders it's compared with trying every way. Items that aren't worth a tote are added to orders that are known to fit, which must still get on.
 - That a heavier item than was listed is accepted when there's room, and what moves to make way for it. Small orders are compared with trying every way, and generated shops with the planner in tests/reference. test/weighing.sh runs a store's day and an order of 100,000.
 - That a short cart leaves out few items. Orders of up to eight are compared with trying every subset, and store orders with holding items back by hand. No plan may leave out more than the first search's did.
+- That `pack` and `improve` miss no trade of one item for two. That's checked in real units, on generated orders of up to 200 items.
 - That a cart with as many totes as `pack` asked for holds the order, on generated orders and efforts.
 - On a shared cart, which orders go on, which totes they take, where a substitute goes, and when and why a substitute or a real weight is refused. Generated shops are compared step by step with the planner in tests/reference. test/sharing.sh checks that loading 2,000 orders takes under twice as long as packing them one by one, plus 5 ms.
 - That the examples of real weights and a shared cart print what they show (test/readme.sh).

@@ -8,6 +8,7 @@ import ./fewest
 import ./layout { Key, Layout, Piece, has_piece }
 import ./refill
 import ./search { Search, has_gained_from, has_spares_for }
+import ./trade
 
 // The pieces come highest priority first. Those that the draft already has may move, but stay on.
 pub fn load(edit draft: Layout, pieces: [Piece], effort: Size) {
@@ -31,6 +32,7 @@ pub fn load(edit draft: Layout, pieces: [Piece], effort: Size) {
     draft = whole
   } else {
     refill.choose(edit draft, pieces, effort)
+    trade.choose(edit draft, pieces, effort)
   }
 }
 

@@ -16,6 +16,7 @@ pub fn load(edit draft: Layout, pieces: [Piece], effort: Size) {
     draft = whole
   } else {
     refill_in_rounds(edit draft, pieces, effort)
+    trade_in_rounds(edit draft, pieces, effort)
   }
 }
 
@@ -131,4 +132,44 @@ fn common_bans(pieces: [Piece]) -> List<u64> {
   for bans in all { distinct.push_unique(bans) }
   distinct.sort_by(bans => -all.count(other => other == bans))
   distinct.first_items(4) + [0]
+}
+
+// Only an order of more than 200 pieces can run out of effort.
+fn trade_in_rounds(edit draft: Layout, optional: [Piece], effort: Size) {
+  var budget = if optional.size > 200 { Int(effort) } else { Int.max_value() }
+  smallest_first = optional.reversed()
+  var waiting = left_out(draft, smallest_first)
+  loop {
+    before = waiting.size
+    for gone in optional {
+      at = draft.totes.find_where(tote => has(tote.pieces, gone)) else continue
+      budget -= optional.size
+      var tote = copy draft.totes[at]
+      _ = take_out(edit tote, [gone])
+      if not add_pair(edit tote, waiting, smallest_first, edit budget) { continue }
+      draft.totes[at] = tote
+      for piece in left_out(draft, smallest_first) { _ = draft.add_to_first_fit(piece) }
+      waiting = left_out(draft, smallest_first)
+    }
+
+    if waiting.size == before { return }
+  }
+}
+
+// Adds the first two of the waiting pieces that fit together, and returns whether there were any.
+// Seeking a partner for one costs effort, unless the one before it in `all` is just like it.
+fn add_pair(edit tote: Tote, waiting: [Piece], all: [Piece], edit budget: Int) -> Bool {
+  for at, first in waiting {
+    room = tote.room.after(first.parcel) else continue
+    before = all.get((all.find_where(piece => piece.id == first.id) else 0) - 1)
+    is_free = before is some(other) and other.parcel == first.parcel and has(waiting, other)
+    if not is_free { budget -= all.size }
+    if budget <= 0 { return false }
+    second = waiting[at + 1..].first_where(piece => room.fits(piece.parcel)) else continue
+    tote.add(first)
+    tote.add(second)
+    return true
+  }
+
+  false
 }
