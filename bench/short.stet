@@ -48,13 +48,20 @@ fn main() -> u8 {
   order = store.order(edit rng, huge)
   limits = order.cart.limits
 
-  // The totals don't show that these last two can't fit, and each would take thousands of totes.
+  // The totals don't show that these two can't fit, and each would take thousands of totes.
   loners = List.filled(huge, weightless(1, 1))
   mixed = List.filled_by(huge, _ => weightless(1 << rng.below(32), 1 << rng.below(32)))
+
+  // Any one of these would fit in the place of any other, but no two would.
+  sacks = List.filled_by(huge, _ => {
+    Item { size: Amounts { weight: rng.between(4_001, 6_000), bulk: rng.below(10_000) } }
+  })
+
   are_quick = [
     time_five_totes("groceries", order.items, limits),
     time_five_totes("that avoid their own kind", loners, limits),
     time_five_totes("of 32 kinds", mixed, limits),
+    time_five_totes("that go two to a tote", sacks, limits),
   ]
 
   if is_as_good and not are_quick.has(false) { 0 } else { 1 }

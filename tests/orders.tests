@@ -51,3 +51,21 @@ pub fn draw(edit rng: random.Rng) -> Drawn {
   size: [Little; 4] = [rng.below(10), rng.below(10), rng.below(10), rng.below(5)]
   Drawn { size, kind: rng.below(6), avoided: if rng.chance(0.25) { rng.below(6) } else { none } }
 }
+
+// Products differ widely in which limit they use up. One in five is a cleaner, and a few go one to
+// a tote.
+fn any_product(edit rng: random.Rng) -> Item {
+  (weight, bulk) = (rng.between(50, 99) << rng.below(6), rng.between(100, 199) << rng.below(6))
+  size = Amounts { weight, bulk, chilled: if rng.chance(0.3) { bulk } else { 0 } }
+  match rng.below(20) {
+    0 => Item { size, kinds: 2, avoids: 2 }
+    1..=4 => Item { size, avoids: food }
+    else => Item { size, kinds: food }
+  }
+}
+
+// An order for the grocery cart. Most have just a few products.
+pub fn any_order(edit rng: random.Rng, most: Size) -> List<Item> {
+  products = List.filled_by(rng.between(2, 3 << rng.below(4)), _ => any_product(edit rng))
+  List.filled_by(rng.between(9, most), _ => products[rng.below(products.size)])
+}

@@ -104,6 +104,14 @@ test "large orders get the same plans" {
   expect_same_plans(Order { items, cart, substitutes }, effort: 30_000)
 }
 
+// About half have over 200 items, so that the effort can cut their trades short.
+test "orders that call for trades get the same plans" (seed: u32) {
+  var rng = random.new(seed)
+  items = orders.any_order(edit rng, 400)
+  order = Order { items, cart: orders.grocery_cart(rng.between(1, 4)), substitutes: [] }
+  expect_same_plans(order, effort: rng.below(1 << rng.between(8, 16)))
+}
+
 test "any items and any cart get the same plans" (
   offers: List<(Item, Item?)>,
   cart: Cart,

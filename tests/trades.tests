@@ -1,8 +1,8 @@
 // A short cart never keeps one item in the place of two that it leaves out.
 
-import random { Rng }
+import random
 import totes { Amounts, Item }
-import ./orders { bleach, food, grocery_cart, weighing }
+import ./orders { any_order, bleach, grocery_cart, weighing }
 import ./plain
 
 fn dry(weight: Size, bulk: Size) -> Item { Item { size: Amounts { weight, bulk } } }
@@ -44,24 +44,6 @@ test "improve brings on three more waters in the place of one pack of paper towe
   for id in 0..12 { _ = plan.substitute(id, []) }
   plan.improve()
   expect plain.items_in(plan, 0) == List.filled(5, water) + List.filled(3, towels)
-}
-
-// Products differ widely in which limit they use up. One in five is a cleaner, and a few go one to
-// a tote.
-fn any_product(edit rng: Rng) -> Item {
-  (weight, bulk) = (rng.between(50, 99) << rng.below(6), rng.between(100, 199) << rng.below(6))
-  size = Amounts { weight, bulk, chilled: if rng.chance(0.3) { bulk } else { 0 } }
-  match rng.below(20) {
-    0 => Item { size, kinds: 2, avoids: 2 }
-    1..=4 => Item { size, avoids: food }
-    else => Item { size, kinds: food }
-  }
-}
-
-// Most orders have just a few products.
-fn any_order(edit rng: Rng, most: Size) -> List<Item> {
-  products = List.filled_by(rng.between(2, 3 << rng.below(4)), _ => any_product(edit rng))
-  List.filled_by(rng.between(9, most), _ => products[rng.below(products.size)])
 }
 
 test "pack misses no trade of one for two, in orders of up to 200 items" (seed: u32) {
