@@ -102,6 +102,27 @@ test "nothing packed makes way for a heavy item, which keeps to its planned tote
   expect plan.substitute(0, [weighing(6_001)]) == [2] and plan.mark_packed(2) == 1
 }
 
+test "an item that's too heavy for its planned tote is packed in a spare one" {
+  var plan = plan_for(2, [6_000, 6_000])
+  expect plan.mark_packed(0) == 0
+  expect plan.mark_packed_weighing(1, 12_001) fails TooHeavy { tote: 0 }
+  expect plan.mark_packed_weighing(1, 6_001) == 1
+  expect plan.places == [:packed(0), :packed(1)] and plan.items == by_weight([6_000, 6_001])
+}
+
+test "a heavy item keeps its planned tote if an unpacked one can make way" {
+  var plan = plan_for(2, [6_000, 6_000])
+  expect plan.mark_packed_weighing(1, 6_001) == 0
+  expect plan.places == [:planned(1), :packed(0)]
+}
+
+test "a heavy item takes another tote that's in use before a spare one" {
+  var plan = plan_for(3, [6_000, 6_000, 3_000])
+  expect plan.mark_packed(0) == 0 and plan.mark_packed(2) == 1
+  expect plan.mark_packed_weighing(1, 6_500) == 1
+  expect plan.places == [:packed(0), :packed(1), :packed(1)]
+}
+
 test "making room for a heavy item brings no left-out item on" {
   var plan = totes.pack(by_weight([11_500, 6_000, 6_000, 1_000]), store_cart(2), effort: 0)
   expect plan.left_out() == [3] and plan.substitute(0, []) == []

@@ -159,3 +159,18 @@ test "what makes way for a heavy item takes a spare tote, and never room in anot
   expect plan.totes_of(2) == [0, 2]
   plain.expect_shared_sound(plan)
 }
+
+test "an item that's too heavy for its planned tote takes a spare one for its order" {
+  var plan = shared_cart(3, [[6_000, 6_000], [500]])
+  expect plan.mark_packed(0) == 0 and plan.mark_packed_weighing(1, 6_001) == 2
+  expect plan.places() == [:packed(0), :packed(2), :planned(1)] and plan.owner_of(2) == 0
+  plain.expect_shared_sound(plan)
+}
+
+test "a heavy item never takes room in another order's tote" {
+  var plan = shared_cart(2, [[6_000, 6_000], [500]])
+  expect plan.mark_packed(0) == 0
+  expect plan.mark_packed_weighing(1, 6_001) fails TooHeavy { tote: 0 }
+  expect plan.places() == [:packed(0), :planned(0), :planned(1)]
+  expect plan.items() == by_weight([6_000, 6_000, 500])
+}
