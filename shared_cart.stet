@@ -108,6 +108,11 @@ pub fn SharedPlan.mark_packed_weighing(
     (old self).order_of(other) == (old self).order_of(id) or @whole.places[other] == was
   }
 
+  // While there's a spare tote, an item is only refused if it's over the limit by itself.
+  claim if (old @whole.places).get(id) is some(:planned(_)) and old @owners.spare_count > 0 {
+    succeeds == (weight <= @whole.cart.limits.weight)
+  }
+
   tote = @whole.planned_tote(id)
   order = @order_by_id[id]
 

@@ -232,6 +232,12 @@ pub fn Plan.mark_packed_weighing(
     succeeds and @places == (old @places).with_item_at(id, :packed(planned))
   }
 
+  // While there's a spare tote, an item is only refused if it's over the limit by itself.
+  claim if (old @places).get(id) is some(:planned(_))
+      and (old self).totes_in_use().size < @cart.totes {
+    succeeds == (weight <= @cart.limits.weight)
+  }
+
   tote = @planned_tote(id)
   item = with_weight(@items[id], weight)
   if weight <= @items[id].size.weight or @fits_beside(item, @others_in(tote, id)) {

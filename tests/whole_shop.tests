@@ -123,6 +123,28 @@ test "a like-for-like substitute always fits, and moves nothing" (
   }
 }
 
+test "a real weight that can't have its planned tote goes where a substitute would" (seed: u32) {
+  var rng = random.new(seed)
+  items = List.filled_by(rng.between(2, 16), _ => orders.draw(edit rng).item())
+  var plan = totes.pack(items, small_cart(rng.between(1, 6)), 1_000)
+  for id, listed in items {
+    :planned(planned) = plan.places[id] else continue
+    real = Item { ..listed, size: Amounts { ..listed.size, weight: rng.below(17) } }
+    effort = rng.below(1_000)
+    var substituted = copy plan
+    _ = substituted.mark_packed(substituted.substitute(id, [real], effort)[0]) catch _ {}
+    tote = plan.mark_packed_weighing(id, real.size.weight, effort) catch TooHeavy(_) {
+      expect substituted.places == plan.places
+      continue
+    }
+
+    if tote == planned { continue }
+    var expected = copy substituted.places
+    _ = expected.swap_remove(id)  // The substitute is last, so it takes the original's id.
+    expect plan.places == expected and plan.items[id] == real
+  }
+}
+
 // The search doesn't promise to find every fit, so these orders are fixed and not generated.
 test "in small orders, a substitute is refused only if trying every way would fail" {
   var rng = random.new(each(0..100))
