@@ -1,7 +1,7 @@
 # Notes
 
 ## Open questions
-- What should happen when an item's real weight would overfill its planned tote? Rule 1 forbids just recording it. Here unpacked items move out to make room, onto a spare tote if need be. If that can't be done, the call is refused as `TooHeavy`, even if the item would fit another tote.
+None.
 
 ## Rules that must always hold
 1. No tote holds more than its limit of weight, bulk, chilled space or fragile space.
@@ -17,6 +17,7 @@
 11. A substitution or a real weight never moves another order's items, and adding an order moves nothing.
 12. An item that was packed with a real weight has that weight from then on. Nothing else about any item ever changes.
 13. After `pack`, no item could come off the cart so that two left-out ones fit its tote. After `improve`, that's so of the items that it brought on. This is promised for up to 200 items, at the default effort, with no limit over 32,767.
+14. A planned item's real weight is never refused while the cart has a spare tote, unless the item alone is over a tote's limit.
 
 ## Other rules
 - The same calls always give the same plan.
@@ -35,6 +36,8 @@
 - Room that a substitution or a real weight frees only goes to left-out items when `improve` is called.
 - A real weight that fits beside all that's planned for its tote moves nothing. It's rounded as a listed one is.
 - If it doesn't fit, the tote keeps those of its unpacked items that still do, hardest to place first. The rest are placed as substitutes are.
+- If that fails, the item is packed where a substitute of its real weight would go, under its own id. That search starts from the plan as it was, with the effort afresh.
+- `TooHeavy` names the tote that the item is still planned for.
 
 ### On a shared cart
 - Orders are numbered from 0, most urgent first. Item ids run on from one order to the next, and a substitute or an added order takes the next ones.
@@ -42,7 +45,7 @@
 - Each order in turn goes on if its need is no more than the spare totes, and takes the lowest. Otherwise it waits, and doesn't hold back a later one.
 - A tote with nothing in it is spare, and belongs to nobody.
 - A substitute belongs to the original's order, and is placed among that order's totes and then the spare ones.
-- Items that make way for a real weight are placed in the same way.
+- Items that make way for a real weight are placed in the same way, and so is an item that's too heavy for its planned tote.
 - An item that's too big is reported as too big, even in a waiting order, and never makes its order wait.
 - An item of a waiting order can be dropped. Packing it or giving it substitutes is refused as left out, even if it or a substitute is too big. Once it's dropped, those are refused as already replaced.
 - `improve` empties totes within every order, and only then tries the waiting orders in turn. Nothing else brings one on, even if it has nothing left to load.

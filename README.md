@@ -33,7 +33,7 @@ fn main() {
 |-|-|
 | `pack(items, cart)` | Makes a plan that leaves out as few items, and then uses as few totes, as it can find. |
 | `plan.mark_packed(id)` | Fixes an item in its planned tote, and returns that tote. |
-| `plan.mark_packed_weighing(id, weight)` | Does the same, and gives the item its real weight. If that would overfill the tote, unpacked items move, or else it fails. |
+| `plan.mark_packed_weighing(id, weight)` | Packs an item at its real weight, and returns its tote, **which may not be the planned one**. Unpacked items may move. It fails if no room is found. |
 | `plan.substitute(id, items)` | Replaces an unpacked item with any number of others, or drops it. It fails unless they all get a tote. Unpacked items may move. |
 | `plan.improve()` | Adds as many as it can of the items that had no room, and then tries to empty totes. Unpacked items may move, but none comes off the cart. |
 | `plan.places[id]` | Is `:planned(tote)`, `:packed(tote)`, `:too_big`, `:no_room` or `:replaced`. |
@@ -65,13 +65,13 @@ fn main() {
   Console.print("The chicken is in tote {plan.mark_packed_weighing(1, 1_850)}")
   Console.print("It weighs {plan.items[1].size.weight} g")
 
-  for weight in [10_500, 7_400] {
+  for weight in [12_500, 10_500] {
     tote = plan.mark_packed_weighing(0, weight) catch TooHeavy(refusal) {
       Console.print("Try a smaller turkey: {refusal}")
       continue
     }
 
-    Console.print("The turkey is in tote {tote}, and the rice is now {plan.places[2]}")
+    Console.print("The turkey is in tote {tote}, and the rice is {plan.places[2]}")
   }
 }
 ```
@@ -81,13 +81,15 @@ It prints:
 ```text
 The chicken is in tote 0
 It weighs 1850 g
-Try a smaller turkey: at its real weight, the item would overfill tote 0
-The turkey is in tote 0, and the rice is now planned(1)
+Try a smaller turkey: no room was found for the item at its real weight
+The turkey is in tote 1, and the rice is planned(0)
 ```
 
-The item always goes in its planned tote. From then on `plan.items` shows its real weight, and substituting and improving count it. Room that it frees only goes to left-out items when the plan is improved.
+**The answer may not be the planned tote, so put the item in the tote that the call returns.** From then on `plan.items` shows its real weight, and substituting and improving count it. Room that it frees only goes to left-out items when the plan is improved.
 
-If the real weight would overfill the tote, unpacked items move to make room, onto a spare tote as a last resort, so read their places again afterward. If no room is found, the call fails with `TooHeavy` and changes nothing. The shopper can then pick a lighter one, or substitute the item with itself at its real weight, which may go in another tote. Any other failure is the `Refusal` that `mark_packed` would give.
+The planned tote comes first. If the real weight would overfill it, unpacked items move to make room, onto a spare tote as a last resort. If that fails, the item goes where a substitute of its real weight would, with a spare tote last, and keeps its id. Either way, read the unpacked items' places again afterward.
+
+If no room is found, the call fails with `TooHeavy` and changes nothing, and the shopper can pick a lighter one. While the cart has a spare tote, that only happens to an item that's over the limit by itself. Any other failure is the `Refusal` that `mark_packed` would give.
 
 ## Several orders on one cart
 `pack_shared` takes the orders most urgent first, and numbers them from 0. Item ids run on from one order to the next, and a tote only holds one order's goods.
@@ -135,7 +137,7 @@ An order needs as many totes as `pack` would use for it alone, with a tote for e
 | `pack_shared(orders, cart)` | Makes a `SharedPlan`. |
 | `plan.add_order(items)` | Adds an order at any time, and returns its number. It goes on or waits, and nothing else moves. |
 | `plan.mark_packed(id)` | As above. An item of a waiting order is refused as `:left_out`. |
-| `plan.mark_packed_weighing(id, weight)` | As above. Only that order's items move, among its totes and then the spare ones. |
+| `plan.mark_packed_weighing(id, weight)` | As above. Only that order's items move, and only its totes and the spare ones count. |
 | `plan.substitute(id, items)` | As above, among that order's totes and then the spare ones. An item of a waiting order can be dropped, but substitutes for it are refused as `:left_out`. |
 | `plan.improve()` | Tries to empty totes within each order, and then tries each waiting order in turn. Nothing else brings one on. |
 | `plan.cart()`, `plan.items()`, `plan.places()` | Give what a single order's plan has as fields. Here `:no_room` means that the item is waiting. |
@@ -186,8 +188,9 @@ Of every plan that `pack`, `mark_packed`, `mark_packed_weighing`, `substitute` a
 - No tote is over any of the four limits in your own units, despite the rounding. No tote has two goods that are incompatible. Every tote is one of the cart's.
 - Every item has exactly one place. Unless it was replaced, it's listed once, in one tote or else as left out, and it's called too big exactly when it's over a limit by itself. `totes_in_use` lists just the totes that have items.
 - No call moves or replaces a packed item, and a call that's refused changes nothing.
-- An item that's given a real weight is packed in its planned tote, and has that weight from then on. Nothing else about any item changes, and the call brings no left-out item on.
+- An item that's given a real weight is packed in the tote that the call returns, and has that weight from then on. Nothing else about any item changes, and the call brings no left-out item on.
 - A real weight that's no more than the listed one is always accepted for a planned item, and moves nothing. If the item isn't planned, a real weight is refused for the right reason.
+- While the cart has a spare tote, a planned item's real weight is accepted unless it's over a tote's limit by itself.
 - Accepted substitutes all get a tote. In `mark_packed_weighing`, `substitute` and `improve`, every other item that had a tote still has one, though an unpacked one may move.
 - `pack` finds room for all that isn't too big if the cart has a tote for each item. `substitute` gives the right reason when it refuses, and never refuses for lack of room if there's a spare tote for each substitute. That's all that's proved about finding room.
 
@@ -199,8 +202,9 @@ Of every plan for a shared cart (shared_cart.stet):
 - Every item that isn't marked as replaced is listed once, in one tote or else as left out. It's only tested that no item gets that mark unless you substitute or drop it.
 - No call moves or replaces a packed item, and a call that's refused changes nothing.
 - Accepted substitutes all get a tote and belong to the original's order, and no other order's items move. Adding an order moves nothing.
-- An item that's given a real weight is packed in its planned tote, and has that weight from then on. Nothing else about any item changes. The call moves no other order's items and brings no waiting order on.
+- An item that's given a real weight is packed in the tote that the call returns, and has that weight from then on. Nothing else about any item changes. The call moves no other order's items and brings no waiting order on.
 - A real weight that's no more than the listed one is always accepted for a planned item, and moves nothing.
+- While the cart has a spare tote, a planned item's real weight is accepted unless it's over a tote's limit by itself.
 - `add_order` never leaves an order waiting if there's a spare tote for each of its items. That's all that's proved about finding room.
 
 Of the fit test (fit.stet, src/lanes.stet):
@@ -217,7 +221,7 @@ The moves and swaps themselves (src/racks.stet and `Trial.run`) aren't proved ri
 ### Only tested
 - That every call ends, and none panics. Generated orders and shops are run, and their plans checked against a plain model in real units.
 - That the search finds room on a tighter cart, and uses few totes. On small orders it's compared with trying every way. Items that aren't worth a tote are added to orders that are known to fit, which must still get on.
-- That a heavier item than was listed is accepted when there's room, and what moves to make way for it. Small orders are compared with trying every way, and generated shops with the planner in tests/reference. test/weighing.sh runs a store's day and an order of 100,000.
+- That a heavier item than was listed is accepted when there's room but no spare tote, which tote it gets, and what moves to make way for it. Small orders are compared with trying every way, and generated shops with `substitute` and with the planner in tests/reference. test/weighing.sh runs a store's day and an order of 100,000.
 - That a short cart leaves out few items. Orders of up to eight are compared with trying every subset, and store orders with holding items back by hand. No plan may leave out more than the first search's did.
 - That `pack` and `improve` miss no trade of one item for two. That's checked in real units, on generated orders of up to 200 items.
 - That a cart with as many totes as `pack` asked for holds the order, on generated orders and efforts.

@@ -88,8 +88,8 @@ pub fn SharedPlan.mark_packed(edit self, id: Int) -> Size fails Refusal {
   @whole.mark_packed(id)
 }
 
-// Works as `Plan.mark_packed_weighing` does. Any items that make way stay among their order's totes
-// and then the spare ones.
+// Works as `Plan.mark_packed_weighing` does. The item, and any that make way for it, stay among
+// their order's totes and then the spare ones.
 pub fn SharedPlan.mark_packed_weighing(
   edit self,
   id: Int,
@@ -116,15 +116,17 @@ pub fn SharedPlan.mark_packed_weighing(
   tote = @whole.planned_tote(id)
   order = @order_by_id[id]
 
-  // All that makes way comes from one tote, so it can't need more than one spare.
+  // Either the item moves, or others from its one tote do, so that can't need more than one spare.
   numbers = (@totes_of(order) + @owners.lowest_spare(1)).sorted()
   var own = @whole.excerpt(@orders[order].ids, numbers)
-  _ = own.mark_packed_weighing(position(@orders[order].ids, id), weight, effort) catch TooHeavy(_) {
+  proof unused_tote_is_spare(own, numbers.find_where(number => @owners.get(number) is none))
+  own_id = position(@orders[order].ids, id)
+  at = own.mark_packed_weighing(own_id, weight, effort) catch TooHeavy(_) {
     fail TooHeavy { tote }  // The order's own plan has another number for it.
   }
 
   @adopt(order, own, @orders[order].ids, numbers)
-  tote
+  numbers[at]
 }
 
 // Works as `Plan.substitute` does, among the totes of the item's order and then the spare ones. The
@@ -362,7 +364,7 @@ fn Plan.extend(edit self, items: [Item]) {
 // Returns a plan of just these items, for a cart of just these totes. It numbers both from 0.
 fn Plan.excerpt(self, ids: [Size], numbers: [Size]) -> Plan {
   proved require @can_excerpt(ids, numbers)
-  claim @can_merge(result, ids, numbers)
+  claim @can_merge(result, ids, numbers) and result.cart.totes == numbers.size
   claim every at, id in ids {
     result.items[at] == @items[id] and corresponds(result.places[at], @places[id], numbers)
   }

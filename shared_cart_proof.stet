@@ -54,6 +54,16 @@ spec fn Plan.has_merged(self, before: Plan, own: Plan, ids: [Size], numbers: [Si
     }
 }
 
+// A cart with an empty tote has fewer in use than it carries.
+proof fn unused_tote_is_spare(plan: Plan, unused: Size?) {
+  require if unused is some(tote) { tote < plan.cart.totes and not is_in_use(plan.places, tote) }
+  claim unused is none or plan.totes_in_use().size < plan.cart.totes
+
+  if unused is some(tote) {
+    pigeonhole_in_range(plan.totes_in_use() + [tote], number => number, 0, plan.cart.totes)
+  }
+}
+
 // Each of an excerpt's totes has the items of one of the plan's.
 proof fn excerpted_tote_is_safe(
   plan: Plan,

@@ -55,12 +55,12 @@ Refusal is Shown {
   }
 }
 
-// An item wasn't packed, since no room was found in its planned tote for its real weight. The plan
-// is just as it was.
+// An item wasn't packed, since no room was found for it at its real weight. The plan is just as it
+// was, so the item is still planned for `tote`.
 pub data TooHeavy { tote: Size }
 
 TooHeavy is Shown {
-  fn text(self) -> Text { "at its real weight, the item would overfill tote {@tote}" }
+  fn text(self) -> Text { "no room was found for the item at its real weight" }
 }
 
 // `items` and `places` are both indexed by id, so every item has exactly one place.
@@ -208,7 +208,9 @@ pub fn Plan.mark_packed(edit self, id: Int) -> Size fails Refusal {
 }
 
 // Works as `mark_packed` does, and gives the item its real weight from then on. If that would
-// overfill its tote, planned items move to make room, so read their places again afterward.
+// overfill its tote, planned items move to make room, so read their places again afterward. Failing
+// that, it's placed as a substitute would be, so the tote that's returned may not be the planned
+// one.
 pub fn Plan.mark_packed_weighing(
   edit self,
   id: Int,
@@ -246,17 +248,23 @@ pub fn Plan.mark_packed_weighing(
     proof weighed_is_safe(self, id, item, tote, others, @places.with_item_at(id, :packed(tote)))
     @items[id] = item
     @places[id] = :packed(tote)
-  } else {
-    self = @with_room_made(id, item, tote, effort) else fail TooHeavy { tote }
+    return tote
   }
 
-  tote
+  if @with_room_made(id, item, tote, effort) is some(made) {
+    self = made
+    return tote
+  }
+
+  (moved, new_tote) = @with_item_moved(id, item, effort) else fail TooHeavy { tote }
+  self = moved
+  new_tote
 }
 
-// The item is packed in its planned tote, at this weight. Every other item is the same, and either
-// is where it was or has gone from one planned tote to another.
+// The item was planned, and is now packed in this tote at this weight. Every other item is the
+// same, and either is where it was or has gone from one planned tote to another.
 spec fn Plan.has_weighed(self, before: Plan, id: Int, weight: Size, tote: Size) -> Bool {
-  before.places.get(id) == :planned(tote)
+  before.places.get(id) is some(:planned(_))
     and @places.size == before.places.size
     and @places[id] == :packed(tote)
     and @items[id].size.weight == weight
@@ -335,6 +343,29 @@ fn Plan.with_room_made(self, id: Size, item: Item, tote: Size, effort: Size) -> 
   numbers = @totes_in_use()
   next.adopt(try next.search_again(@places, numbers, position(numbers, tote), effort))
   next
+}
+
+// Returns the plan with `item` packed as item `id` where a substitute would go, and that tote, or
+// none if a substitute would be refused.
+fn Plan.with_item_moved(self, id: Size, item: Item, effort: Size) -> (Plan, Size)? {
+  proved require @places.get(id) is some(:planned(_)) and is_same_but_for_weight(item, @items[id])
+  claim if result is some((moved, tote)) {
+    moved.cart == @cart and moved.has_weighed(self, id, item.size.weight, tote)
+  }
+
+  claim if @totes_in_use().size < @cart.totes and item.size.weight <= @cart.limits.weight {
+    result is not none
+  }
+
+  var next = copy self
+  new_tote = next.mark_packed(next.substitute(id, [item], effort)[0]) catch _ { return none }
+
+  // The substitute is last, so this gives it the original's id.
+  proof new_id_is_safe(next, id)
+  var items = next.items, places = next.places
+  _ = items.swap_remove(id)
+  _ = places.swap_remove(id)
+  (Plan { cart: @cart, items, places }, new_tote)
 }
 
 // Replaces an item that isn't packed with any number of substitutes, or drops it if there are none.

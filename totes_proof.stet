@@ -207,6 +207,21 @@ proof fn weighed_is_safe(
   }
 }
 
+// The last item can take another's id, if that other is removed.
+proof fn new_id_is_safe(plan: Plan, id: Size) {
+  require id < plan.places.size
+  claim are_totes_safe(plan.items.swap_removed(id), plan.places.swap_removed(id), plan.cart.limits)
+
+  (items, places) = (plan.items.swap_removed(id), plan.places.swap_removed(id))
+  prove every tote: Size {
+    goods.is_safe(items_in(items, places, tote), plan.cart.limits)
+  } by {
+    old_ids = ids_in(places, tote).map(each => if each == id { Int(places.size) } else { each })
+    fewer_are_safe(plan.items, old_ids, ids_in(plan.places, tote), plan.cart.limits)
+    prove items_at(plan.items, old_ids) == items_in(items, places, tote)
+  }
+}
+
 // Each of a tote's pieces went through the fit test, after the items in `first`.
 proof fn pieces_are_let_in(plan: Plan, base: Room, first: [Int], placed: [Placed], at: Int) {
   require every id in first { 0 <= id < plan.items.size }

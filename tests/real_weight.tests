@@ -93,13 +93,11 @@ test "items are swapped to make room, and without the effort for that they take 
   expect hurried.places == [:packed(0), :planned(2), :planned(1), :planned(1), :planned(1)]
 }
 
-test "nothing packed makes way for a heavy item, which keeps to its planned tote" {
+test "nothing packed makes way for a heavy item" {
   var plan = plan_for(2, [6_000, 6_000])
   expect plan.mark_packed(1) == 0
-  expect plan.mark_packed_weighing(0, 6_001) fails TooHeavy { tote: 0 }
-
-  // The shopper can still take it, as a substitute for itself.
-  expect plan.substitute(0, [weighing(6_001)]) == [2] and plan.mark_packed(2) == 1
+  expect plan.mark_packed_weighing(0, 6_001) == 1
+  expect plan.places == [:packed(1), :packed(0)]
 }
 
 test "an item that's too heavy for its planned tote is packed in a spare one" {
@@ -143,5 +141,5 @@ test "a real weight is rounded up as a listed one is" {
 test "a refused weight is explained in its own words" {
   var plan = plan_for(1, [1_000])
   answer = "{plan.mark_packed_weighing(0, 12_001)}" catch refusal { "{refusal}" }
-  expect answer == "at its real weight, the item would overfill tote 0"
+  expect answer == "no room was found for the item at its real weight"
 }

@@ -18,7 +18,7 @@ fn take_step(edit plan: Plan, step: Step, effort: Size, make: fn(Drawn) -> Item)
       id = Int(pick) % (plan.items.size + 1)
       before = copy plan
       tote = plan.mark_packed_weighing(id, in_units(weight, plan.cart), effort)
-      expect before.places[id] == :planned(tote) and plan.places[id] == :packed(tote)
+      expect before.places[id] is :planned(_) and plan.places[id] == :packed(tote)
       expect plan.left_out() == before.left_out() and plan.items.size == before.items.size
     }
     :substitute(pick, drawn) => {
@@ -173,7 +173,6 @@ test "in small orders, a real weight is refused only if trying every way would f
   var heavy = copy plan.items[0]
   heavy.size.weight += rng.between(1, 8)
   var loose = List<Item>(), packed = List<List<Item>>.filled(3, [])
-  packed[tote].push(heavy)
   for id in 1..plan.items.size {
     if plan.places[id] is not :planned(_) { continue }
     if rng.chance(0.3) {
@@ -184,8 +183,12 @@ test "in small orders, a real weight is refused only if trying every way would f
   }
 
   limits = plan.cart.limits
-  if plain.is_safe(packed[tote], limits) and plain.can_add(loose, edit packed, limits) {
+  var at_home = copy packed
+  at_home[tote].push(heavy)
+  if plain.is_safe(at_home[tote], limits) and plain.can_add(loose, edit at_home, limits) {
     expect plan.mark_packed_weighing(0, heavy.size.weight, effort: 3_000) == tote
+  } else if plain.can_add(loose + [heavy], edit packed, limits) {
+    expect plan.mark_packed_weighing(0, heavy.size.weight, effort: 3_000) != tote
   } else {
     expect plan.mark_packed_weighing(0, heavy.size.weight, effort: 3_000) fails TooHeavy { tote }
   }

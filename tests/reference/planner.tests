@@ -53,6 +53,30 @@ pub fn Plan.mark_packed(edit self, id: Int) -> Size fails Refusal {
 
 pub fn Plan.mark_packed_weighing(edit self, id: Int, weight: Size, effort: Size) -> Size
     fails Refusal | TooHeavy {
+  @pack_in_planned_tote(id, weight, effort) catch TooHeavy(refusal) {
+    @pack_anywhere(id, weight, refusal.tote, effort)
+  }
+}
+
+fn Plan.pack_anywhere(edit self, id: Int, weight: Size, tote: Size, effort: Size) -> Size
+    fails Refusal | TooHeavy {
+  if weight > @cart.limits.weight { fail TooHeavy { tote } }
+  var next = copy self
+  next.items[id].size.weight = weight
+  next.places[id] = :no_room
+
+  numbers = @totes_in_use()
+  var (draft, unplaced) = next.draft(numbers)
+  unplaced.retain(piece => piece.id == id)
+  var searcher = Search(effort)
+  if not searcher.add_all(edit draft, unplaced, numbers.find(tote)) { fail TooHeavy { tote } }
+  next.adopt(draft)
+  self = next
+  @mark_packed(id)
+}
+
+fn Plan.pack_in_planned_tote(edit self, id: Int, weight: Size, effort: Size) -> Size
+    fails Refusal | TooHeavy {
   var next = copy self
   tote = next.mark_packed(id)
   next.items[id].size.weight = weight
