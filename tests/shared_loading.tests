@@ -41,6 +41,36 @@ test "an order's need is what it takes after the search, and it goes on whole or
   expect totes.pack_shared([order, order], store_cart(1)).waiting_orders() == [0, 1]
 }
 
+// With a tote for each item this takes seven, but it fits a cart of six.
+fn snug_order() -> List<Item> {
+  by_weight([3_600, 3_400, 5_900, 4_700, 2_800, 6_800, 4_500, 5_700, 6_100])
+    + by_weight([3_300, 1_800, 3_500, 4_300, 2_200, 4_200, 5_500, 3_500])
+}
+
+test "an order goes on if it fits the spare totes, though its need is more" {
+  expect totes.pack(snug_order(), store_cart(17)).totes_in_use().size == 7
+  plan = totes.pack_shared([snug_order()], store_cart(6))
+  expect plan.totes_of(0) == [0, 1, 2, 3, 4, 5] and plan.waiting_orders() == []
+  plain.expect_shared_sound(plan)
+  expect totes.pack_shared([snug_order()], store_cart(5)).waiting_orders() == [0]
+}
+
+test "an added order goes on if it fits the spare totes, apart from what's too big" {
+  var plan = totes.pack_shared([by_weight([500]), by_weight([500])], store_cart(7))
+  expect plan.substitute(0, []) == []
+  expect plan.add_order(by_weight([13_000]) + snug_order()) == 2
+  expect plan.totes_of(2) == [0, 2, 3, 4, 5, 6] and plan.left_out() == [2]
+  plain.expect_shared_sound(plan)
+}
+
+test "improving brings an order on once it fits the spare totes" {
+  var plan = totes.pack_shared([by_weight([500]), snug_order()], store_cart(6))
+  expect plan.substitute(0, []) == [] and plan.waiting_orders() == [1]
+  plan.improve()
+  expect plan.totes_of(1) == [0, 1, 2, 3, 4, 5] and plan.waiting_orders() == []
+  plain.expect_shared_sound(plan)
+}
+
 test "an item that's too big never makes its order wait, and is too big in one that does" {
   plan = totes.pack_shared([by_weight([13_000]), [], by_weight([13_000, 1])], store_cart(0))
   expect plan.waiting_orders() == [2]
