@@ -42,7 +42,7 @@ None.
 ### On a shared cart
 - Orders are numbered from 0, most urgent first. Item ids run on from one order to the next, and a substitute or an added order takes the next ones.
 - An order's need is the number of totes that `pack` uses for the items that it still has, on a cart with a tote for each. It's worked out with the whole effort of the call that tries to load it.
-- Each order in turn goes on if its need is no more than the spare totes, and takes the lowest. Otherwise it waits, and doesn't hold back a later one.
+- Each order in turn goes on if its need is no more than the spare totes, and takes the lowest. If its need is more, it still goes on if `pack`, for that many totes and at the same effort, leaves nothing out for lack of room, and it then has that plan. Otherwise it waits, and doesn't hold back a later one.
 - A tote with nothing in it is spare, and belongs to nobody.
 - A substitute belongs to the original's order, and is placed among that order's totes and then the spare ones.
 - Items that make way for a real weight are placed in the same way, and so is an item that's too heavy for its planned tote.

@@ -130,7 +130,7 @@ Order 1 now has totes [0]
 Order 3 waits for another walk
 ```
 
-An order needs as many totes as `pack` would use for it alone, with a tote for each item. Each order in turn takes that many spare totes, lowest first. If there aren't enough it waits whole, and later orders may still go on. An item that's too big never makes its order wait. A tote that's emptied is spare again, for any order.
+An order needs as many totes as `pack` would use for it alone, with a tote for each item. Each order in turn takes that many spare totes, lowest first. If there are fewer, it still goes on if `pack` finds room for all of it in that many, at the same effort. Otherwise it waits whole, and later orders may still go on. An item that's too big never makes its order wait. A tote that's emptied is spare again, for any order.
 
 | Call | What it does |
 |-|-|

@@ -57,8 +57,9 @@ pub fn pack_shared(orders: [List<Item>], cart: Cart, effort: Size = default_effo
   plan
 }
 
-// Gives an order the next number, which it returns, and its items the next ids. It goes on if the
-// cart has as many spare totes as it takes by itself, and otherwise it waits. Nothing else moves.
+// Gives an order the next number, which it returns, and its items the next ids. It goes on if
+// `pack` would find room for all of it in the spare totes, and otherwise it waits. Nothing else
+// moves.
 pub fn SharedPlan.add_order(edit self, items: [Item], effort: Size = default_effort) -> Size {
   claim result == old @orders.size and @orders.size == result + 1
   claim @whole.items == old @whole.items + items
@@ -300,12 +301,36 @@ fn SharedPlan.load(edit self, order: Size, effort: Size) {
   claim every id, was in old @whole.places { @order_by_id[id] == order or @whole.places[id] == was }
 
   ids = @orders[order].ids.filter(id => @is_waiting(id))
-  alone = pack(ids.map(id => @whole.items[id]), Cart { ..@whole.cart, totes: ids.size }, effort)
-  need = alone.totes_in_use().size
-  if need > @owners.spare_count { return }
-
-  @adopt(order, alone, ids, @owners.lowest_spare(need))
+  spare = Cart { ..@whole.cart, totes: @owners.spare_count }
+  alone = pack_whole(ids.map(id => @whole.items[id]), spare, effort) else return
+  @adopt(order, alone, ids, @owners.lowest_spare(alone.totes_in_use().size))
   @orders[order].is_waiting = false
+}
+
+// Returns the places that `pack` gives with a tote for each item, if the cart has enough for those,
+// and else the ones that it gives for this cart. It returns none if those leave an item with no
+// room.
+fn pack_whole(items: [Item], cart: Cart, effort: Size) -> Plan? {
+  claim if result is some(plan) {
+    plan.items == items
+      and plan.cart == cart
+      and every place in plan.places { place is :planned(_) | :too_big }
+  }
+
+  claim if items.size <= cart.totes { result is not none }
+
+  var plan = starting_plan(items, cart)
+  (start, pieces) = plan.draft([], 0)
+  var draft = try loading.try_whole(start.empty, cart.totes, pieces, effort)
+  draft.renumber()
+  prove every id, place in plan.places {
+    if place is :no_room and items.size <= cart.totes { draft.holds_id(id) }
+  } by {
+    has_own_key(plan, id)
+  }
+
+  plan.adopt(draft)
+  if plan.places.has(:no_room) { none } else { plan }
 }
 
 fn SharedPlan.empty_totes(edit self, order: Size, effort: Size) {

@@ -167,10 +167,7 @@ pub fn pack(items: [Item], cart: Cart, effort: Size = default_effort) -> Plan {
   // With a tote for every item, there's always room.
   claim if items.size <= cart.totes { not result.places.has(:no_room) }
 
-  scale = Scale(cart.limits)
-  places = items.map(item => starting_place(item, scale))
-  prove every tote: Size { ids_in(places, tote).size == 0 }
-  var plan = Plan { cart, items, places }
+  var plan = starting_plan(items, cart)
   prove plan.totes_in_use().size == 0 by { prove plan.totes_in_use().first() is none }
   var draft = plan.search(effort)
 
@@ -184,6 +181,16 @@ pub fn pack(items: [Item], cart: Cart, effort: Size = default_effort) -> Plan {
 
   plan.adopt(draft)
   plan
+}
+
+fn starting_plan(items: [Item], cart: Cart) -> Plan {
+  claim result.items == items and result.cart == cart
+  claim every place in result.places { place is :too_big | :no_room }
+
+  scale = Scale(cart.limits)
+  places = items.map(item => starting_place(item, scale))
+  prove every tote: Size { ids_in(places, tote).size == 0 }
+  Plan { cart, items, places }
 }
 
 fn starting_place(item: Item, scale: Scale) -> Place {

@@ -263,7 +263,7 @@ fn Search.rules_out(edit self, draft: Layout, pieces: [Piece], exhaust_limit: In
 }
 
 // Whether the totes have enough free space between them. If not, there's no point in searching.
-fn has_total_room(draft: Layout, pieces: [Piece]) -> Bool {
+pub fn has_total_room(draft: Layout, pieces: [Piece]) -> Bool {
   claim if draft.could_take(pieces) { result }
 
   prove every lane in 0..4 {

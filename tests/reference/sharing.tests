@@ -80,10 +80,13 @@ fn below(count: Size) -> List<Size> { List<Size>.filled_by(count, number => numb
 fn SharedPlan.load(edit self, order: Size, effort: Size) {
   var ids = below(@order_by_id.size)
   ids.retain(id => @order_by_id[id] == order and @whole.places[id] is not :replaced)
-  roomy = Cart { ..@whole.cart, totes: ids.size }
-  alone = planner.pack(ids.map(id => @whole.items[id]), roomy, effort)
-  spare = @totes_of(none)
-  if alone.totes_in_use().size > spare.size { return }
+  (items, spare) = (ids.map(id => @whole.items[id]), @totes_of(none))
+  var alone = planner.pack(items, Cart { ..@whole.cart, totes: ids.size }, effort)
+  if alone.totes_in_use().size > spare.size {
+    alone = planner.pack(items, Cart { ..@whole.cart, totes: spare.size }, effort)
+  }
+
+  if alone.places.has(:no_room) { return }
 
   @is_waiting[order] = false
   for at, place in alone.places {
