@@ -7,6 +7,7 @@ import ../fit { Room }
 import ./fewest
 import ./layout { Key, Layout, Piece, Tote, has_piece }
 import ./packing
+import ./portions
 import ./refill
 import ./search { Search, has_gained_from, has_spares_for }
 import ./trade
@@ -65,8 +66,10 @@ pub fn try_whole(empty: Room, max_totes: Size, pieces: [Piece], effort: Size) ->
   if not search.has_total_room(cart, pieces) { return none }
   if pack_on_larger_cart(empty, max_totes, pieces, effort) is some(whole) { return whole }
 
+  parcels = pieces.map(piece => piece.parcel)
+  if portions.rules_out(empty, max_totes, parcels) { return none }
+
   // This check starts from the last piece, and rules out far more if that's the largest.
-  spec parcels = pieces.map(piece => piece.parcel)
   prove pieces.reversed().map(piece => piece.parcel) == parcels.reversed()
   proof packing.fewer_fit(List.filled(max_totes, empty), parcels.reversed(), parcels)
   if search.is_overloaded(cart, pieces.reversed(), effort) { return none }
