@@ -1,7 +1,7 @@
 # Notes
 
 ## Open questions
-None.
+- Which matters more on a shared cart, that every order which `pack` would fit goes on, or that turning orders away takes no more than twice as long as working out their needs? Here the first does. Store orders meet both. But if nearly all of the waiting orders have 70 items or more and only just miss, so that no early stop rules them out, loading can take two to four times as long.
 
 ## Rules that must always hold
 1. No tote holds more than its limit of weight, bulk, chilled space or fragile space.

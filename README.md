@@ -159,7 +159,7 @@ The search runs that test on eight totes at once with vector instructions (src/r
 
 If that search leaves anything out, `pack` and `improve` go on (src/loading.stet). A small order is tried in every way. A larger one is first packed as if there were plenty of totes, in case that takes few enough. If not, each tote is refilled with the smallest items that can share it, and moves and swaps gather the room that this frees. Last, one item is traded for two wherever they'd fit its tote (src/trade.stet). Each of those searches gets the effort afresh, so such a call may spend four or five times as much. With up to 200 items, the trades aren't limited by the effort.
 
-On a shared cart, the same search is given one order at a time, and only the totes that the order may use (shared_cart.stet). So keeping customers apart takes none of the 32 kinds.
+On a shared cart, the same search is given one order at a time, and only the totes that the order may use (shared_cart.stet). So keeping customers apart takes none of the 32 kinds. An order that needs more totes than are spare is only searched again if the early stops can't rule it out. One more is used here, which counts items that go only a few to a tote (src/portions.stet).
 
 ## Speed
 These are from one core of an AMD EPYC. A store's day of 2,000 orders, each packed and then shopped with substitutions, takes 0.43 s, or 0.59 s without AVX-512, in about 0.5 MB. `stet build bench/day.stet -o tmp/day` builds that, and `tmp/day 10` times ten days. The table is from bench/main.stet.
@@ -174,9 +174,9 @@ These are from one core of an AMD EPYC. A store's day of 2,000 orders, each pack
 
 A search that spends all of the default effort takes about 1 ms, and the fit test alone runs about 5 billion times a second in a vectorized loop. The first pass takes time in proportion to items times totes, whatever the effort. Each move takes longer in a tote that has thousands of items.
 
-bench/short.stet has carts that are too small. On 1,000 store orders that are each one tote short, `pack` leaves out 2,118 items, where holding back the heaviest or the cleaners by hand leaves out 2,297. On an Intel Xeon, those take about 1 ms each, and 100,000 groceries for five totes take 0.06 s. The first round of refills takes time in proportion to items times totes, like the first pass.
+bench/short.stet has carts that are too small. On 1,000 store orders that are each one tote short, `pack` leaves out 2,117 items, where holding back the heaviest or the cleaners by hand leaves out 2,297. On an Intel Xeon, those take about 1 ms each, and 100,000 groceries for five totes take 0.06 s. The first round of refills takes time in proportion to items times totes, like the first pass.
 
-bench/sharing.stet loads 2,000 orders onto one cart. Orders of 70 items take 32 ms, against 30 ms to pack them one by one. Orders of one item take 1 ms, against 0.6 ms.
+bench/sharing.stet loads 2,000 orders onto one cart. Orders of 70 items take 32 ms, against 30 ms to pack them one by one. Orders of one item take 1 ms, against 0.6 ms. A store's orders that have to wait take less time than packing them would. An order that misses narrowly, where no early stop can show that, takes about as long as `pack` does on a short cart, which is 1 to 5 ms for 70 to 200 items.
 
 bench/weighing.stet gives every item a real weight within a fifth of its listed one. That takes about 2 µs an item in orders of 70, and 2 to 3 ms in an order of 100,000.
 
@@ -212,7 +212,7 @@ Of the fit test (fit.stet, src/lanes.stet):
 - Whatever it lets into a tote is within the limits and has no clash. That holds in a search of your own too, if one `Scale` measured both the tote and its items (proved.stet).
 - The search has two vector loops that run the test eight at a time. The one for trying every way gives the same answers as `Room.fits`. The one for swaps rules out any tote whose packed items clash with the item or leave it no room. What it works out about unpacked items isn't proved.
 
-Of the early stops, which end a hopeless search (src/bound.stet, src/exhaust.stet and src/search.stet):
+Of the early stops, which end a hopeless search (src/bound.stet, src/exhaust.stet, src/portions.stet and src/search.stet):
 - When they say that items can't fit, no arrangement of the unpacked items gets them into the totes being tried. That goes by rounded sizes (`can_fit` in src/packing.stet). It's only tested that the search asks them about every item that it then gives up on.
 
 ### Checked at run time
@@ -225,7 +225,7 @@ The moves and swaps themselves (src/racks.stet and `Trial.run`) aren't proved ri
 - That a short cart leaves out few items. Orders of up to eight are compared with trying every subset, and store orders with holding items back by hand. No plan may leave out more than the first search's did.
 - That `pack` and `improve` miss no trade of one item for two. That's checked in real units, on generated orders of up to 200 items.
 - That a cart with as many totes as `pack` asked for holds the order, on generated orders and efforts.
-- On a shared cart, which orders go on, which totes they take, where a substitute goes, and when and why a substitute or a real weight is refused. Generated shops are compared step by step with the planner in tests/reference. test/sharing.sh checks that loading 2,000 orders takes under twice as long as packing them one by one, plus 5 ms.
+- On a shared cart, which orders go on, which totes they take, where a substitute goes, and when and why a substitute or a real weight is refused. Generated orders are compared with `pack` for the same totes, and generated shops step by step with the planner in tests/reference. test/sharing.sh checks that loading 2,000 store orders takes under twice as long as packing them one by one, plus 5 ms, whether they go on or wait.
 - That the examples of real weights and a shared cart print what they show (test/readme.sh).
 - That the fit test lets in all that really fits, if no limit is over 32,767.
 - How totes are numbered, which one a substitute tries first, and the reason that `mark_packed` gives when it refuses.
