@@ -42,7 +42,7 @@ fn main() {
 
 The search isn't exhaustive, so `:no_room` means that it found none. `pack`, `mark_packed_weighing`, `substitute` and `improve` take an `effort`, which is roughly how many placements they may try. The default is a million, and with 0 they only use room that's already there.
 
-When the cart can't take everything, items are only counted. Each counts as one, whatever its size or kind, so five bottles of bleach win over two sacks of rice. An order of up to eight items gets the best answer, if no limit is over 32,767 and the effort isn't 0. A large order may not.
+When the cart can't take everything, items are only counted. Each counts as one, whatever its size or kind, so five bottles of bleach win over two sacks of rice. An order of up to eight items gets the best answer, if no limit is over 32,767 and the effort isn't 0. Any order of nine or more may miss it.
 
 No plain trade is missed, though. After `pack`, no item could come off the cart so that two left-out ones fit its tote, with nothing else moving. After `improve`, that's so of the items that it brought on, since the others keep a tote. This holds for orders of up to 200 items, at the default effort, with no limit over 32,767. A larger order makes such trades until its effort is spent.
 

@@ -21,6 +21,14 @@ test "an order of up to eight items leaves out the fewest possible" (seed: u32) 
   plain.expect_sound(plan)
 }
 
+test "an order of nine items may miss the best answer, though improving finds this one's" {
+  items = orders.by_weight([4_000, 7_000, 7_500, 1_500, 2_500, 1_500, 2_000, 1_500, 4_000])
+  var plan = totes.pack(items, store_cart(2))
+  expect plan.left_out().size is 1 | 2
+  plan.improve()
+  expect plan.left_out() == [2]
+}
+
 // The fewest that the plan could leave out, if it keeps all that's on the cart.
 fn fewest_after(plan: Plan) -> Int {
   var planned = List<Item>(), loads = List<List<Item>>.filled(plan.cart.totes, [])
