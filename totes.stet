@@ -189,7 +189,6 @@ fn starting_plan(items: [Item], cart: Cart) -> Plan {
 
   scale = Scale(cart.limits)
   places = items.map(item => starting_place(item, scale))
-  prove every tote: Size { ids_in(places, tote).size == 0 }
   Plan { cart, items, places }
 }
 

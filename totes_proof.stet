@@ -218,7 +218,6 @@ proof fn new_id_is_safe(plan: Plan, id: Size) {
   } by {
     old_ids = ids_in(places, tote).map(each => if each == id { Int(places.size) } else { each })
     fewer_are_safe(plan.items, old_ids, ids_in(plan.places, tote), plan.cart.limits)
-    prove items_at(plan.items, old_ids) == items_in(items, places, tote)
   }
 }
 
@@ -263,7 +262,6 @@ proof fn drafted_tote_is_safe(plan: Plan, draft: Layout, places: [Place], number
 
   if draft.totes.find_where(tote => tote.number == number) is some(at) {
     packed = packed_in(plan.places, number)
-    prove draft.totes[at].has_packed or packed.size == 0
     pieces_are_let_in(plan, draft.totes[at].base, packed, draft.placed, at)
     fewer_are_safe(
       plan.items,

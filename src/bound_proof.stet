@@ -198,7 +198,6 @@ proof fn uses_enough_room(classes: [Class], rooms: [Room], parcels: [Parcel]) {
     } by {
       one_more_wanted(classes, members, rest, last, own, lane)
       one_more_reached(rooms, next, used, before, at, members, lane)
-      prove used == before.with_item_at(at, before[at] | own)
       prove ((used[at] & members) != 0) == ((before[at] & members) != 0 or (own & members) != 0)
     }
   } else if parcels.size == 0 {
@@ -237,7 +236,6 @@ proof fn joins_mix(classes: [Class], room: Room, parcel: Parcel, set: Classes) {
         and (parcel.marks & class.marks.rotate_left(32)) == 0
     }
   } by {
-    packing.bans_add_up(room.bans, parcel.marks.rotate_left(32), class.marks)
     packing.clashes_are_mutual(parcel.marks, class.marks)
   }
 }

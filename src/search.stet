@@ -105,11 +105,8 @@ pub fn Search.add_all(edit self, edit draft: Layout, pieces: [Piece], home: Size
   }
 
   var rest = List<Piece>()
-  for done, piece in pieces {
+  for piece in pieces {
     invariant every each in rest { has_piece(pieces, each.key()) }
-    invariant every each in pieces[..done] {
-      draft.holds(each.key()) or has_piece(rest, each.key())
-    }
 
     if home is some(at) and draft.rooms[at].fits(piece.parcel) {
       draft.add(piece, at)
