@@ -178,7 +178,7 @@ bench/short.stet has carts that are too small. On 1,000 store orders that are ea
 
 bench/sharing.stet loads 2,000 orders onto one cart. Orders of 70 items take 32 ms, against 30 ms to pack them one by one. Orders of one item take 1 ms, against 0.6 ms. A store's orders that have to wait take less time than packing them would. An order that misses narrowly, where no early stop can show that, takes about as long as `pack` does on a short cart, which is 1 to 5 ms for 70 to 200 items.
 
-bench/weighing.stet gives every item a real weight within a fifth of its listed one. That takes about 2 µs an item in orders of 70, and 2 to 3 ms in an order of 100,000.
+bench/weighing.stet gives every item a real weight within a fifth of its listed one. On an Intel Xeon, that takes 3 to 5 µs an item in orders of 70, and 3 to 5 ms in an order of 100,000. An item that can't have its planned tote gets the effort afresh, so it may spend twice as much.
 
 ## What's proved and what's tested
 ### Proved
