@@ -1,7 +1,8 @@
 // Gives an item's real weight as it's packed, in a single order.
 
 import totes { Amounts, Cart, Item, Plan, TooHeavy }
-import ./orders { by_weight, food, store_cart, weighing }
+import ./answers { answer }
+import ./orders { by_weight, food, grocery_cart, store_cart, weighing }
 import ./plain
 
 fn plan_for(count: Size, weights: [Size]) -> Plan {
@@ -121,6 +122,37 @@ test "a heavy item takes another tote that's in use before a spare one" {
   expect plan.places == [:packed(0), :packed(1), :packed(1)]
 }
 
+test "a heavy food passes over a cleaner's tote, and is refused if there's no spare one" {
+  items = by_weight([6_000, 6_000]) + [orders.bleach(500)]
+  var three = totes.pack(items, grocery_cart(3))
+  expect three.mark_packed(0) == 0
+  expect three.mark_packed_weighing(1, 6_001) == 2
+  expect three.places == [:packed(0), :packed(2), :planned(1)]
+
+  var two = totes.pack(items, grocery_cart(2))
+  expect two.mark_packed(0) == 0
+  expect two.mark_packed_weighing(1, 6_001) fails TooHeavy { tote: 0 }
+  expect two.places == [:packed(0), :planned(0), :planned(1)]
+}
+
+test "a heavy item that took another tote is packed for good, and leaves no new id behind" {
+  var plan = totes.pack(by_weight([6_000, 6_000]), grocery_cart(2))
+  expect plan.mark_packed(0) == 0 and plan.mark_packed_weighing(1, 6_001) == 1
+  expect answer(() => plan.mark_packed_weighing(1, 5_000)) == "the item is already packed"
+  expect answer(() => plan.substitute(1, [])) == "the item is already packed"
+  expect plan.items[1].size.weight == 6_001
+  expect answer(() => plan.mark_packed(2)) == "the plan has no such item"
+}
+
+test "a substitute can turn out heavy, and a later one gets the room that it leaves" {
+  var plan = totes.pack(by_weight([6_000, 6_000, 3_000]), grocery_cart(2))
+  expect plan.mark_packed(0) == 0
+  expect plan.substitute(1, [weighing(5_000)]) == [3]
+  expect plan.mark_packed_weighing(3, 7_000) == 1
+  expect plan.substitute(2, [weighing(5_500)]) == [4]
+  expect plan.places[4] == :planned(0)
+}
+
 test "making room for a heavy item brings no left-out item on" {
   var plan = totes.pack(by_weight([11_500, 6_000, 6_000, 1_000]), store_cart(2), effort: 0)
   expect plan.left_out() == [3] and plan.substitute(0, []) == []
@@ -140,6 +172,6 @@ test "a real weight is rounded up as a listed one is" {
 
 test "a refused weight is explained in its own words" {
   var plan = plan_for(1, [1_000])
-  answer = "{plan.mark_packed_weighing(0, 12_001)}" catch refusal { "{refusal}" }
-  expect answer == "no room was found for the item at its real weight"
+  expect answer(() => plan.mark_packed_weighing(0, 12_001))
+    == "no room was found for the item at its real weight"
 }

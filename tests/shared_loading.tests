@@ -1,7 +1,7 @@
 // Loads several orders onto one cart.
 
 import totes { Amounts, Item }
-import ./orders { by_weight, store_cart }
+import ./orders { by_weight, grocery_cart, store_cart }
 import ./plain
 
 test "two small orders each get a tote of their own" {
@@ -39,6 +39,16 @@ test "an order's need is what it takes after the search, and it goes on whole or
   expect three.waiting_orders() == [1] and three.owner_of(2) is none
   expect three.left_out() == List<Size>.filled_by(18, offset => 18 + offset)
   expect totes.pack_shared([order, order], store_cart(1)).waiting_orders() == [0, 1]
+}
+
+test "an order whose items go two to a tote waits, though their total would fit" {
+  chilled = Item { size: Amounts { weight: 100, bulk: 2_001, chilled: 2_001 } }
+  both = [List.filled(13, chilled), by_weight([500])]
+  six = totes.pack_shared(both, grocery_cart(6))
+  expect six.waiting_orders() == [0] and six.totes_of(1) == [0]
+
+  seven = totes.pack_shared(both, grocery_cart(7))
+  expect seven.totes_of(0) == [0, 1, 2, 3, 4, 5, 6] and seven.waiting_orders() == [1]
 }
 
 // With a tote for each item this takes seven, but it fits a cart of six.

@@ -1,7 +1,7 @@
 // Shops a cart that several orders share.
 
 import totes { SharedPlan, TooHeavy }
-import ./orders { bleach, by_weight, store_cart, weighing }
+import ./orders { bleach, by_weight, grocery_cart, store_cart, weighing }
 import ./plain
 
 fn shared_cart(count: Size, weights: [List<Size>]) -> SharedPlan {
@@ -164,6 +164,16 @@ test "an item that's too heavy for its planned tote takes a spare one for its or
   var plan = shared_cart(3, [[6_000, 6_000], [500]])
   expect plan.mark_packed(0) == 0 and plan.mark_packed_weighing(1, 6_001) == 2
   expect plan.places() == [:packed(0), :packed(2), :planned(1)] and plan.owner_of(2) == 0
+  plain.expect_shared_sound(plan)
+}
+
+test "a heavy item takes a tote that another order gave up, ahead of an order that waits" {
+  all = [by_weight([500]), by_weight([6_000, 6_000]), by_weight([1_000])]
+  var plan = totes.pack_shared(all, grocery_cart(2))
+  expect plan.substitute(0, []) == [] and plan.mark_packed(1) == 1
+  expect plan.mark_packed_weighing(2, 6_001) == 0 and plan.owner_of(0) == 1
+  plan.improve()
+  expect plan.waiting_orders() == [2]
   plain.expect_shared_sound(plan)
 }
 

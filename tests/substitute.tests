@@ -1,5 +1,6 @@
 import totes { Amounts, Cart, Item }
-import ./orders { bleach, by_weight, cart_of, weighing }
+import ./answers { answer }
+import ./orders { bleach, by_weight, cart_of, grocery_cart, weighing }
 
 test "a substitute takes the place of the original, even if an earlier tote has room" {
   var plan = totes.pack(by_weight([7, 6]), cart_of(2))
@@ -74,6 +75,16 @@ test "each refusal has its reason" {
   expect plan.substitute(2, by_weight([1, 11])) fails :too_big
   expect plan.substitute(2, by_weight([4, 4])) fails :no_room
   expect plan.places == [:packed(0), :replaced, :planned(0)]
+}
+
+test "a refusal is explained in its own words" {
+  var plan = totes.pack(by_weight([6_000, 1_000, 1_000, 13_000]), grocery_cart(1))
+  expect plan.substitute(1, []) == []
+  expect answer(() => plan.mark_packed(1)) == "the item has already been replaced"
+  expect answer(() => plan.mark_packed(3)) == "the item was left out, so it has no tote"
+  expect answer(() => plan.substitute(2, [weighing(12_001)]))
+    == "a substitute is too big for any tote"
+  expect answer(() => plan.substitute(2, [weighing(6_001)])) == "no room was found for a substitute"
 }
 
 // The substitute and the large item each find the small one the cheapest to push out.
