@@ -5,7 +5,9 @@
 
 part of totes
 
-fn Plan.search(self, effort: Size) -> Layout {
+// Returns a draft that adds as many as it can of the items that have no room. If that's all of
+// them, it goes on to empty totes.
+fn Plan.search_for_most(self, effort: Size) -> Layout {
   claim @is_drafted_in(result)
   claim if @totes_in_use().size + @places.size <= @cart.totes {
     every id, place in @places {
@@ -13,7 +15,8 @@ fn Plan.search(self, effort: Size) -> Layout {
     }
   }
 
-  var (draft, unplaced) = @draft(@totes_in_use(), 0)
+  var (draft, unplaced) = @draft(@totes_in_use())
+  layout.sort_hardest_first(edit unplaced)
   prove every piece in unplaced {
     has_piece(unplaced, piece.key()) and @places[piece.id] is :no_room
   }
@@ -34,67 +37,40 @@ fn Plan.search(self, effort: Size) -> Layout {
   draft
 }
 
-// Returns a layout that adds all the items from `first_id` on, and no others, or none if it finds
-// no room for them.
-fn Plan.search_for(self, first_id: Size, numbers: [Size], home: Size?, effort: Size) -> Layout? {
-  proved require @can_use(numbers)
+// Returns a draft that adds just these left-out items, or none unless it finds room for them all.
+// Each tries the tote at `home` in the numbers first, and a spare tote last.
+fn Plan.search_for_all_of(
+  self,
+  ids: [Size],
+  numbers: [Size],
+  home: Size?,
+  effort: Size,
+) -> Layout? {
+  proved require @can_use(numbers) and every id in ids { @places.get(id) is some(:no_room) }
   claim if result is some(draft) {
     @is_drafted_in(draft) and every id, place in @places {
-      if place is :no_room { draft.holds_id(id) == (id >= first_id) }
+      if place is :no_room { draft.holds_id(id) == ids.has(id) }
     }
   }
 
-  claim if result is none { max(@places.size - first_id, 0) > @cart.totes - numbers.size }
+  claim if result is none { ids.size > @cart.totes - numbers.size }
 
-  var (draft, unplaced) = @draft(numbers, first_id)
+  var (draft, unplaced) = @draft(numbers)
+  var pieces = ids.map(id => unplaced[unplaced.partition_point(piece => piece.id < id)])
+  layout.sort_hardest_first(edit pieces)
   var searcher = Search(effort)
-  if not searcher.add_all(edit draft, unplaced, home) { return none }
-  prove every id, place in @places {
-    if place is :no_room and id >= first_id { draft.holds_id(id) }
-  } by {
-    has_own_key(self, id)
-  }
-
+  if not searcher.add_all(edit draft, pieces, home) { return none }
+  prove every id in ids { draft.holds_id(id) } by { has_own_key(self, id) }
   prove every each in draft.placed {
     draft.holds(each.piece.key())
-      and (each.piece.id >= first_id or @places[each.piece.id] is :planned(_))
+      and (ids.has(each.piece.id) or @places[each.piece.id] is :planned(_))
   }
 
   draft
 }
 
-// Returns a layout that adds all the items that were planned in `before` and now have no room, and
-// no others, or none if it finds no room for them.
-fn Plan.search_again(self, before: [Place], numbers: [Size], home: Size, effort: Size) -> Layout? {
-  proved require @can_use(numbers) and before.size == @places.size
-  claim if result is some(draft) {
-    @is_drafted_in(draft) and every id, place in @places {
-      if place is :no_room { draft.holds_id(id) == (before[id] is :planned(_)) }
-    }
-  }
-
-  var (draft, unplaced) = @draft(numbers, 0)
-  unplaced.retain(piece => before[piece.id] is :planned(_))
-  prove every piece in unplaced { has_piece(unplaced, piece.key()) and @has_key(piece.key()) }
-  var searcher = Search(effort)
-  if not searcher.add_all(edit draft, unplaced, home) { return none }
-  prove every id, place in @places {
-    if place is :no_room and before[id] is :planned(_) { draft.holds_id(id) }
-  } by {
-    has_own_key(self, id)
-  }
-
-  prove every each in draft.placed {
-    draft.holds(each.piece.key())
-      and (before[each.piece.id] is :planned(_) or @places[each.piece.id] is :planned(_))
-  }
-
-  draft
-}
-
-// Returns a layout of these totes, and the pieces for the items from `first_id` on that have no
-// room, hardest first.
-fn Plan.draft(self, numbers: [Size], first_id: Size) -> (Layout, List<Piece>) {
+// Returns a layout of these totes, and the pieces for the items that have no room, in order of id.
+fn Plan.draft(self, numbers: [Size]) -> (Layout, List<Piece>) {
   proved require @can_use(numbers)
   claim @is_drafted_in(result.0)
   claim every key: Key {
@@ -102,11 +78,11 @@ fn Plan.draft(self, numbers: [Size], first_id: Size) -> (Layout, List<Piece>) {
   }
 
   claim every key: Key {
-    has_piece(result.1, key)
-      == (@has_key(key) and @places[key.id] is :no_room and key.id >= first_id)
+    has_piece(result.1, key) == (@has_key(key) and @places[key.id] is :no_room)
   }
 
-  claim result.0.totes.size == numbers.size and result.1.size <= max(@places.size - first_id, 0)
+  claim result.0.totes.size == numbers.size and result.1.size <= @places.size
+  claim is_rising(result.1.map(piece => piece.id))
 
   scale = Scale(@cart.limits)
   empty = scale.empty_room()
@@ -135,7 +111,6 @@ fn Plan.draft(self, numbers: [Size], first_id: Size) -> (Layout, List<Piece>) {
     }
   }
 
-  prove loose.map(piece => piece.id).count(id => id >= first_id) <= max(@places.size - first_id, 0)
   layout.rank(edit loose, empty)
   prove every at in 0..numbers.size { at <= numbers[at] }
   var draft = Layout(empty, @cart.totes, in_use, loose.size)
@@ -147,9 +122,7 @@ fn Plan.draft(self, numbers: [Size], first_id: Size) -> (Layout, List<Piece>) {
     if @places[piece.id] is :planned(tote) { draft.add(piece, position(numbers, tote)) }
   }
 
-  loose.retain(piece => piece.id >= first_id)
   loose.retain(piece => @places[piece.id] is :no_room)
-  layout.sort_hardest_first(edit loose)
   (draft, loose)
 }
 

@@ -320,7 +320,8 @@ fn pack_whole(items: [Item], cart: Cart, effort: Size) -> Plan? {
   claim if items.size <= cart.totes { result is not none }
 
   var plan = starting_plan(items, cart)
-  (start, pieces) = plan.draft([], 0)
+  var (start, pieces) = plan.draft([])
+  layout.sort_hardest_first(edit pieces)
   var draft = try loading.try_whole(start.empty, cart.totes, pieces, effort)
   draft.renumber()
   prove every id, place in plan.places {

@@ -97,7 +97,7 @@ pub fn pack(items: [Item], cart: Cart, effort: Size = default_effort) -> Plan {
 
   var plan = starting_plan(items, cart)
   prove plan.totes_in_use().size == 0 by { prove plan.totes_in_use().first() is none }
-  var draft = plan.search(effort)
+  var draft = plan.search_for_most(effort)
 
   // Nothing is packed yet, so the totes can close up the gaps that emptied ones left.
   draft.renumber()
@@ -253,7 +253,7 @@ pub fn Plan.substitute(
   new_places = substitutes.map(item => starting_place(item, scale))
   if new_places.has(:too_big) { fail :too_big }
 
-  first_id = @items.size
+  new_ids = List<Size>.filled_by(substitutes.size, offset => @items.size + offset)
   var places = @places + new_places
   places[id] = :replaced
   proof stays_safe(self, @items + substitutes, places)
@@ -262,14 +262,14 @@ pub fn Plan.substitute(
   numbers = @totes_in_use()
   home: Size? = place.tote().map(tote => position(numbers, tote))
   if substitutes is [only] and next.tote_with_room(only, numbers, home) is some(tote) {
-    proof one_more_is_safe(next, first_id, tote)
-    next.places[first_id] = :planned(tote)
+    proof one_more_is_safe(next, new_ids[0], tote)
+    next.places[new_ids[0]] = :planned(tote)
   } else {
-    next.adopt(next.search_for(first_id, numbers, home, effort) else fail :no_room)
+    next.adopt(next.search_for_all_of(new_ids, numbers, home, effort) else fail :no_room)
   }
 
   self = next
-  List<Size>.filled_by(substitutes.size, offset => first_id + offset)
+  new_ids
 }
 
 // Tries again to place the items that had no room, and then to empty totes. It only moves items
@@ -284,7 +284,7 @@ pub fn Plan.improve(edit self, effort: Size = default_effort) {
     }
   }
 
-  @adopt(@search(effort))
+  @adopt(@search_for_most(effort))
 }
 
 // Returns the ids of the items in a tote, in order.
