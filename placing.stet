@@ -5,6 +5,19 @@
 
 part of totes
 
+fn starting_plan(items: [Item], cart: Cart) -> Plan {
+  claim result.items == items and result.cart == cart
+  claim every place in result.places { place is :too_big | :no_room }
+
+  Plan { cart, items, places: starting_places(items, cart) }
+}
+
+// A new item has no room until a search finds it some, and one that's too big never will.
+fn starting_places(items: [Item], cart: Cart) -> List<Place> {
+  scale = Scale(cart.limits)
+  items.map(item => if scale.measure(item) is none { Place.too_big } else { Place.no_room })
+}
+
 // Returns a draft that adds as many as it can of the items that have no room. If that's all of
 // them, it goes on to empty totes.
 fn Plan.search_for_most(self, effort: Size) -> Layout {

@@ -380,8 +380,7 @@ fn Plan.extend(edit self, items: [Item]) {
     if id < old @places.size { place == (old @places)[id] } else { place is :too_big | :no_room }
   }
 
-  scale = Scale(@cart.limits)
-  new_places = items.map(item => starting_place(item, scale))
+  new_places = starting_places(items, @cart)
   proof stays_safe(self, @items + items, @places + new_places)
   @places.append(new_places)
   @items.extend(items)

@@ -111,19 +111,6 @@ pub fn pack(items: [Item], cart: Cart, effort: Size = default_effort) -> Plan {
   plan
 }
 
-fn starting_plan(items: [Item], cart: Cart) -> Plan {
-  claim result.items == items and result.cart == cart
-  claim every place in result.places { place is :too_big | :no_room }
-
-  scale = Scale(cart.limits)
-  places = items.map(item => starting_place(item, scale))
-  Plan { cart, items, places }
-}
-
-fn starting_place(item: Item, scale: Scale) -> Place {
-  if scale.measure(item) is none { :too_big } else { :no_room }
-}
-
 // Records that the shopper has put an item in its planned tote, and returns that tote.
 pub fn Plan.mark_packed(edit self, id: Int) -> Size fails Refusal {
   claim succeeds == ((old @places).get(id) is some(:planned(_)))
@@ -249,8 +236,7 @@ pub fn Plan.substitute(
   if place is :packed(_) { fail :already_packed }
   if place is :replaced { fail :already_replaced }
 
-  scale = Scale(@cart.limits)
-  new_places = substitutes.map(item => starting_place(item, scale))
+  new_places = starting_places(substitutes, @cart)
   if new_places.has(:too_big) { fail :too_big }
 
   new_ids = List<Size>.filled_by(substitutes.size, offset => @items.size + offset)
