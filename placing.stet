@@ -9,12 +9,11 @@ fn starting_plan(items: [Item], cart: Cart) -> Plan {
   claim result.items == items and result.cart == cart
   claim every place in result.places { place is :too_big | :no_room }
 
-  Plan { cart, items, places: starting_places(items, cart) }
+  Plan { cart, items, places: starting_places(items, Scale(cart.limits)) }
 }
 
 // A new item has no room until a search finds it some, and one that's too big never will.
-fn starting_places(items: [Item], cart: Cart) -> List<Place> {
-  scale = Scale(cart.limits)
+fn starting_places(items: [Item], scale: Scale) -> List<Place> {
   items.map(item => if scale.measure(item) is none { Place.too_big } else { Place.no_room })
 }
 
@@ -181,19 +180,8 @@ fn Plan.tote_with_room(self, item: Item, numbers: [Size], home: Size?) -> Size? 
   }
 
   scale = Scale(@cart.limits)
-  var rooms = List.filled(numbers.size, scale.empty_room())
-  for id, place in @places {
-    invariant rooms.size == numbers.size and every at, room in rooms {
-      scale.has_let_in(room, items_in(@items, @places[..id], numbers[at]))
-    }
-
-    at = position(numbers, place.tote() else continue)
-    other = parcel_of(@items[id], scale)
-    spec held = items_in(@items, @places[..id], numbers[at])
-    proof fit.lets_in_another(scale, rooms[at], held, other, @items[id])
-    rooms[at] = rooms[at].after(other) else panic("an item doesn't fit its tote")
-  }
-
+  all = List<Size>.filled_by(@places.size, id => id)
+  rooms = @rooms_left_by(all, numbers, scale)
   parcel = parcel_of(item, scale)
   at = if home is some(own) and rooms[own].fits(parcel) {
     own
@@ -201,29 +189,52 @@ fn Plan.tote_with_room(self, item: Item, numbers: [Size], home: Size?) -> Size? 
     try rooms.find_where(room => room.fits(parcel))
   }
 
+  proof none_is_missed(@places, all, numbers[at])
   proof fit.lets_in_another(scale, rooms[at], items_in(@items, @places, numbers[at]), parcel, item)
   numbers[at]
 }
 
-// Whether the item can share a tote with these others. Adding up real units wouldn't do, since a
-// later search has to get them all past the fit test, with their sizes rounded up.
-fn Plan.fits_beside(self, item: Item, others: [Size]) -> Bool {
+// Whether the item can share a tote with these others, which are in it.
+fn Plan.fits_beside(self, item: Item, others: [Size], tote: Size) -> Bool {
+  proved require every id in others { id < @places.size and is_in(@places[id], tote) }
   claim if result {
     goods.is_safe(others.map(id => @items[id]) + [item], @cart.limits)
   }
 
   scale = Scale(@cart.limits)
-  var room = scale.empty_room()
-  for done, id in others {
-    other = parcel_of(@items[id], scale)
-    spec held = others[..done].map(each => @items[each])
-    proof fit.lets_in_another(scale, room, held, other, @items[id])
-    room = room.after(other) else panic("an item doesn't fit its tote")
-  }
-
   parcel = scale.measure(item) else return false
+  room = @rooms_left_by(others, [tote], scale)[0]
+  prove items_at(@items, those_in(@places, others, tote)) == others.map(id => @items[id])
   proof fit.lets_in_another(scale, room, others.map(id => @items[id]), parcel, item)
   room.fits(parcel)
+}
+
+// Returns the room that these items leave in each of these totes, which include all of theirs.
+// Adding up real units wouldn't do, since a later search has to get them all past the fit test,
+// with their sizes rounded up.
+inline fn Plan.rooms_left_by(self, ids: [Size], numbers: [Size], scale: Scale) -> List<Room> {
+  proved require is_rising(numbers) and every id in ids {
+    id < @places.size and if @places[id].tote() is some(tote) { numbers.has(tote) }
+  }
+
+  claim result.size == numbers.size and every at, room in result {
+    scale.has_let_in(room, items_at(@items, those_in(@places, ids, numbers[at])))
+  }
+
+  var rooms = List.filled(numbers.size, scale.empty_room())
+  for done, id in ids {
+    invariant rooms.size == numbers.size and every at, room in rooms {
+      scale.has_let_in(room, items_at(@items, those_in(@places, ids[..done], numbers[at])))
+    }
+
+    at = position(numbers, @places[id].tote() else continue)
+    parcel = parcel_of(@items[id], scale)
+    spec held = items_at(@items, those_in(@places, ids[..done], numbers[at]))
+    proof fit.lets_in_another(scale, rooms[at], held, parcel, @items[id])
+    rooms[at] = rooms[at].after(parcel) else panic("an item doesn't fit its tote")
+  }
+
+  rooms
 }
 
 fn position(numbers: [Size], tote: Size) -> Size {

@@ -10,7 +10,9 @@ fn Plan.others_in(self, tote: Size, id: Size) -> List<Size> {
   claim lists_once(result, @places.size)
   claim every other, place in @places { result.has(other) == (other != id and is_in(place, tote)) }
 
-  @contents(tote).filter(other => other != id)
+  var others = @contents(tote)
+  others.retain(other => other != id)
+  others
 }
 
 // Returns the plan with `item` packed as item `id`, or none if it finds no room. The tote's other
@@ -21,18 +23,19 @@ fn Plan.with_room_made(self, id: Size, item: Item, tote: Size, effort: Size) -> 
     next.cart == @cart and next.has_weighed(self, id, item.size.weight, tote)
   }
 
-  packed = @ids_where(place => place == :packed(tote))
-  if not @fits_beside(item, packed) { return none }
+  others = @others_in(tote, id)
+  packed = others.filter(other => @places[other] is :packed(_))
+  if not @fits_beside(item, packed, tote) { return none }
 
-  var items = @items
-  var places = @places.map(place => if place == :planned(tote) { :no_room } else { place })
+  taken_out = others.filter(other => @places[other] is :planned(_))
+  var items = @items, places = @places
+  for other in taken_out { places[other] = :no_room }
   items[id] = item
   places[id] = :packed(tote)
   proof weighed_is_safe(self, id, item, tote, packed, places)
   var next = Plan { cart: @cart, items, places }
 
   numbers = @totes_in_use()
-  taken_out = @ids_where(place => place == :planned(tote)).filter(other => other != id)
   next.adopt(try next.search_for_all_of(taken_out, numbers, position(numbers, tote), effort))
   next
 }

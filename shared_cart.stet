@@ -380,7 +380,7 @@ fn Plan.extend(edit self, items: [Item]) {
     if id < old @places.size { place == (old @places)[id] } else { place is :too_big | :no_room }
   }
 
-  new_places = starting_places(items, @cart)
+  new_places = starting_places(items, Scale(@cart.limits))
   proof stays_safe(self, @items + items, @places + new_places)
   @places.append(new_places)
   @items.extend(items)

@@ -163,7 +163,7 @@ pub fn Plan.mark_packed_weighing(
 
   tote = @planned_tote(id)
   item = with_weight(@items[id], weight)
-  if weight <= @items[id].size.weight or @fits_beside(item, @others_in(tote, id)) {
+  if weight <= @items[id].size.weight or @fits_beside(item, @others_in(tote, id), tote) {
     spec others = @others_in(tote, id)
     proof lighter_is_safe(self, id, item, tote, others)
     proof weighed_is_safe(self, id, item, tote, others, @places.with_item_at(id, :packed(tote)))
@@ -236,7 +236,7 @@ pub fn Plan.substitute(
   if place is :packed(_) { fail :already_packed }
   if place is :replaced { fail :already_replaced }
 
-  new_places = starting_places(substitutes, @cart)
+  new_places = starting_places(substitutes, Scale(@cart.limits))
   if new_places.has(:too_big) { fail :too_big }
 
   new_ids = List<Size>.filled_by(substitutes.size, offset => @items.size + offset)

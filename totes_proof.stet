@@ -74,6 +74,25 @@ proof fn fewer_add_up_to_less(items: [Item], few: [Int], many: [Int], amount: fn
   }
 }
 
+// Those of the ids whose items are in a tote.
+spec fn those_in(places: [Place], ids: [Size], tote: Int) -> [Int] {
+  require every id in ids { id < places.size }
+  claim every id in result { 0 <= id < places.size }
+  claim if every id in ids { is_in(places[id], tote) } { result == ids.map(id => Int(id)) }
+
+  last = ids.last() else return []
+  those_in(places, ids[..ids.size - 1], tote)
+    + if is_in(places[last], tote) { [Int(last)] } else { [] }
+}
+
+// Picking from every id in turn finds just what `ids_in` does.
+proof fn none_is_missed(places: [Place], ids: [Size], tote: Int) {
+  require ids.size <= places.size, every at, id in ids { id == at }
+  claim those_in(places, ids, tote) == ids_in(places[..ids.size], tote)
+
+  if ids.size > 0 { none_is_missed(places, ids[..ids.size - 1], tote) }
+}
+
 // The ids of what's packed in a tote, which a search starts from.
 spec fn packed_in(places: [Place], tote: Int) -> [Int] {
   claim every id in result { 0 <= id < places.size and is_packed_in(places[id], tote) }
