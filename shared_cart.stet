@@ -322,16 +322,15 @@ fn pack_whole(items: [Item], cart: Cart, effort: Size) -> Plan? {
   var plan = starting_plan(items, cart)
   var (start, pieces) = plan.draft([])
   layout.sort_hardest_first(edit pieces)
-  var draft = try loading.try_whole(start.empty, cart.totes, pieces, effort)
-  draft.renumber()
+  draft = try whole_order.pack(start.empty, cart.totes, pieces, effort)
   prove every id, place in plan.places {
-    if place is :no_room and items.size <= cart.totes { draft.holds_id(id) }
+    if place is :no_room { draft.holds_id(id) }
   } by {
     has_own_key(plan, id)
   }
 
   plan.adopt(draft)
-  if plan.places.has(:no_room) { none } else { plan }
+  plan
 }
 
 fn SharedPlan.empty_totes(edit self, order: Size, effort: Size) {

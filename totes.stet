@@ -13,6 +13,7 @@ import ./src/layout { Key, Layout, Piece, Placed, Tote, has_piece }
 import ./src/loading
 import ./src/owners { Owners }
 import ./src/search { Search }
+import ./src/whole_order
 
 // Effort is roughly how many placements a search may try. This many take about a millisecond.
 pub const default_effort = 1_000_000

@@ -42,6 +42,15 @@ proof fn positions_differ(ranks: [u64], a: Int, b: Int) {
     == start.count(r => r >= y) + Int(x >= y) + middle.count(r => r >= y) + end.count(r => r > y)
 }
 
+// Pieces that could go in could also go in backward.
+pub proof fn could_take_reversed(draft: Layout, pieces: [Piece]) {
+  claim if draft.could_take(pieces) { draft.could_take(pieces.reversed()) }
+
+  (held, added) = (draft.placed.map(each => each.piece.parcel), pieces.map(piece => piece.parcel))
+  prove pieces.reversed().map(piece => piece.parcel) == added.reversed()
+  packing.fewer_fit(draft.totes.map(tote => tote.base), held + added.reversed(), held + added)
+}
+
 // However the pieces are moved about, they leave the same room in all.
 pub proof fn needs_total_room(draft: Layout, pieces: [Piece], lane: Lane) {
   claim if draft.could_take(pieces) {

@@ -34,8 +34,8 @@ pub fn Search.new(effort: Size) -> Search {
   Search { effort, check_budget: effort, rng: random.new(0) }
 }
 
-// Adds as many of the pieces as it can, which come highest priority first, and returns the rest. If
-// they all go in, it goes on to empty totes.
+// Adds as many of the pieces as it can, which come highest priority first, and returns the rest in
+// that order. If they all go in, it goes on to empty totes.
 pub fn Search.pack(edit self, edit draft: Layout, pieces: [Piece]) -> List<Piece> {
   claim draft.keeps_cart_of(old draft)
   claim has_gained_from(old draft, draft, pieces)
@@ -80,6 +80,7 @@ pub fn Search.pack(edit self, edit draft: Layout, pieces: [Piece]) -> List<Piece
   }
 
   if rest.is_empty() { @empty_totes(edit draft) }
+  rest.reverse()
   rest
 }
 
@@ -225,12 +226,14 @@ fn Search.is_hopeless(
     and others.all(other => @rules_out(draft, [other], exhaust_limit))
 }
 
-// Whether it's certain that the draft's totes can't take all of these pieces too.
+// Whether it's certain that the draft's totes can't take all of these pieces too. They come highest
+// priority first.
 pub fn is_overloaded(draft: Layout, pieces: [Piece], effort: Size) -> Bool {
   claim if result { not draft.could_take(pieces) }
 
+  proof layout.could_take_reversed(draft, pieces)
   var checker = Search(effort)
-  checker.rules_out(draft, pieces, effort / check_divisor)
+  checker.rules_out(draft, pieces.reversed(), effort / check_divisor)
 }
 
 spec fn is_beyond(draft: Layout, pieces: [Piece], later: [Piece]?) -> Bool {
@@ -239,6 +242,7 @@ spec fn is_beyond(draft: Layout, pieces: [Piece], later: [Piece]?) -> Bool {
     and every other in others { not draft.could_take([other]) }
 }
 
+// Trying every way starts from the last piece, and rules out far more if that's the hardest.
 fn Search.rules_out(edit self, draft: Layout, pieces: [Piece], exhaust_limit: Int) -> Bool {
   claim if result { not draft.could_take(pieces) }
 
