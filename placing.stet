@@ -68,7 +68,8 @@ fn Plan.search_for_all_of(
   claim if result is none { ids.size > @cart.totes - numbers.size }
 
   var (draft, unplaced) = @draft(numbers)
-  var pieces = ids.map(id => unplaced[unplaced.partition_point(piece => piece.id < id)])
+  prove every id in ids { layout.has_id(unplaced, id) } by { has_own_key(self, id) }
+  var pieces = pieces_for(ids, unplaced)
   layout.sort_hardest_first(edit pieces)
   var searcher = Search(effort)
   if not searcher.add_all(edit draft, pieces, home) { return none }
@@ -79,6 +80,16 @@ fn Plan.search_for_all_of(
   }
 
   draft
+}
+
+fn pieces_for(ids: [Size], pieces: [Piece]) -> List<Piece> {
+  proved require are_by_id(pieces) and every id in ids { layout.has_id(pieces, id) }
+  claim result.size == ids.size
+  claim every key: Key {
+    has_piece(result, key) == (has_piece(pieces, key) and ids.has(key.id))
+  }
+
+  ids.map(id => pieces[pieces.partition_point(piece => piece.id < id)])
 }
 
 // Returns a layout of these totes, and the pieces for the items that have no room, in order of id.
@@ -94,7 +105,7 @@ fn Plan.draft(self, numbers: [Size]) -> (Layout, List<Piece>) {
   }
 
   claim result.0.totes.size == numbers.size and result.1.size <= @places.size
-  claim is_rising(result.1.map(piece => piece.id))
+  claim are_by_id(result.1)
 
   scale = Scale(@cart.limits)
   empty = scale.empty_room()
@@ -110,6 +121,7 @@ fn Plan.draft(self, numbers: [Size]) -> (Layout, List<Piece>) {
     }
 
     invariant every key: Key { has_piece(loose, key) == (key.id < id and @has_key(key)) }
+    invariant are_by_id(loose) and every piece in loose { piece.id < id }
 
     match place {
       :packed(tote) => {
@@ -123,7 +135,9 @@ fn Plan.draft(self, numbers: [Size]) -> (Layout, List<Piece>) {
     }
   }
 
+  spec unranked = loose
   layout.rank(edit loose, empty)
+  proof stay_by_id(unranked, loose)
   prove every at in 0..numbers.size { at <= numbers[at] }
   var draft = Layout(empty, @cart.totes, in_use, loose.size)
   for done, piece in loose {

@@ -29,7 +29,14 @@ fn Plan.with_room_made(self, id: Size, item: Item, tote: Size, effort: Size) -> 
 
   taken_out = others.filter(other => @places[other] is :planned(_))
   var items = @items, places = @places
-  for other in taken_out { places[other] = :no_room }
+  for done, out in taken_out {
+    invariant places.size == @places.size and every other, was in @places {
+      places[other] == if taken_out[..done].has(other) { :no_room } else { was }
+    }
+
+    places[out] = :no_room
+  }
+
   items[id] = item
   places[id] = :packed(tote)
   proof weighed_is_safe(self, id, item, tote, packed, places)

@@ -30,6 +30,19 @@ spec fn Plan.is_drafted_in(self, draft: Layout) -> Bool {
   }
 }
 
+spec fn are_by_id(pieces: [Piece]) -> Bool {
+  every j in 0..pieces.size {
+    every i in 0..j { pieces[i].id < pieces[j].id }
+  }
+}
+
+proof fn stay_by_id(before: [Piece], after: [Piece]) {
+  require are_by_id(before), after.map(piece => piece.id) == before.map(piece => piece.id)
+  claim are_by_id(after)
+
+  prove every at in 0..after.size { after.map(each => each.id)[at] == before[at].id }
+}
+
 // Since the item isn't too big, it can be measured.
 proof fn has_own_key(plan: Plan, id: Size) {
   require id < plan.places.size, is_free(plan.places[id])

@@ -13,21 +13,14 @@ import ./search
 // That's the layout for a larger cart if it takes few enough totes, and otherwise the one that
 // `loading.load` gives. The pieces come highest priority first.
 pub fn pack(empty: Room, max_totes: Size, pieces: [Piece], effort: Size) -> Layout? {
-  claim if result is some(draft) {
-    is_for_empty_cart(draft, empty, max_totes)
-      and (every piece in pieces { draft.holds_id(piece.id) })
-      and every key: Key {
-        if draft.holds(key) { has_piece(pieces, key) }
-      }
-  }
-
+  claim if result is some(draft) { is_whole(draft, empty, max_totes, pieces) }
   claim if pieces.size <= max_totes {
     result is some(draft) and every piece in pieces { draft.holds(piece.key()) }
   }
 
   // It only gives up without the last search if no arrangement at all would do.
   claim if result is none and pack_on_this_cart never called {
-    is_hopeless(empty, max_totes, pieces)
+    is_hopeless(List.filled(max_totes, empty), pieces)
   }
 
   // Only the cheapest stop is worth its time before a search that usually succeeds.
@@ -37,8 +30,19 @@ pub fn pack(empty: Room, max_totes: Size, pieces: [Piece], effort: Size) -> Layo
   pack_on_this_cart(empty, max_totes, pieces, effort)
 }
 
+// The draft is for this cart, and has all of the pieces and no others.
+spec fn is_whole(draft: Layout, empty: Room, max_totes: Size, pieces: [Piece]) -> Bool {
+  is_for_empty_cart(draft, empty, max_totes)
+    and (every piece in pieces { draft.holds_id(piece.id) })
+    and every key: Key {
+      if draft.holds(key) { has_piece(pieces, key) }
+    }
+}
+
 // Does what `loading.load` would, given that a larger cart is no help.
 fn pack_on_this_cart(empty: Room, max_totes: Size, pieces: [Piece], effort: Size) -> Layout? {
+  claim if result is some(draft) { is_whole(draft, empty, max_totes, pieces) }
+
   var draft = Layout(empty, max_totes, [], pieces.size)
   unsettled = loading.first_search(edit draft, pieces, effort)
   if not unsettled.is_empty() { loading.refill_and_trade(edit draft, pieces, effort) }
@@ -55,14 +59,14 @@ fn has_all(draft: Layout, pieces: [Piece]) -> Bool {
   pieces.all(piece => found[piece.id] is not none)
 }
 
-// No arrangement at all gets the pieces into this many empty totes.
-spec fn is_hopeless(empty: Room, tote_count: Size, pieces: [Piece]) -> Bool {
-  not packing.can_fit(List.filled(tote_count, empty), pieces.map(piece => piece.parcel))
+// No arrangement at all gets the pieces into these rooms.
+spec fn is_hopeless(rooms: [Room], pieces: [Piece]) -> Bool {
+  not packing.can_fit(rooms, pieces.map(piece => piece.parcel))
 }
 
 fn totals_rule_out(empty: Room, tote_count: Size, pieces: [Piece]) -> Bool {
   claim if result {
-    pieces.size > tote_count and is_hopeless(empty, tote_count, pieces)
+    pieces.size > tote_count and is_hopeless(List.filled(tote_count, empty), pieces)
   }
 
   // A cart can be huge, so its totes are only listed if there are fewer of them than pieces.
@@ -70,7 +74,8 @@ fn totals_rule_out(empty: Room, tote_count: Size, pieces: [Piece]) -> Bool {
 }
 
 fn closer_look_rules_out(empty: Room, tote_count: Size, pieces: [Piece], effort: Size) -> Bool {
-  claim if result { is_hopeless(empty, tote_count, pieces) }
+  proved require pieces.size > tote_count
+  claim if result { is_hopeless(List.filled(tote_count, empty), pieces) }
 
   portions.rules_out(empty, tote_count, pieces.map(piece => piece.parcel))
     or search.is_overloaded(all_totes(empty, tote_count), pieces, effort)
@@ -78,6 +83,9 @@ fn closer_look_rules_out(empty: Room, tote_count: Size, pieces: [Piece], effort:
 
 // A layout usually has just the totes in use, but an early stop has to count the spare ones too.
 fn all_totes(empty: Room, tote_count: Size) -> Layout {
+  claim result.placed.is_empty()
+  claim result.totes.map(tote => tote.base) == List.filled(tote_count, empty)
+
   totes = List.filled_by(tote_count, number => Tote { number, has_packed: false, base: empty })
   Layout(empty, tote_count, totes)
 }
