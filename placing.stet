@@ -37,7 +37,7 @@ fn Plan.search_for_most(self, effort: Size) -> Layout {
     draft.holds(each.piece.key()) and @places[each.piece.id] is :planned(_)
   }
 
-  loading.load(edit draft, unplaced, effort)
+  loading.fill_cart(edit draft, unplaced, effort)
   prove every id, place in @places {
     if place is :no_room and @totes_in_use().size + @places.size <= @cart.totes {
       draft.holds_id(id)
@@ -153,7 +153,7 @@ fn Plan.draft(self, numbers: [Size]) -> (Layout, List<Piece>) {
 }
 
 // Gives each item that's free to move the tote that it has in the draft.
-fn Plan.adopt(edit self, draft: Layout) {
+fn Plan.apply_draft(edit self, draft: Layout) {
   proved require @is_drafted_in(draft)
   claim @items == old @items and @cart == old @cart
   claim every id, was in old @places {

@@ -43,7 +43,7 @@ fn Plan.with_room_made(self, id: Size, item: Item, tote: Size, effort: Size) -> 
   var next = Plan { cart: @cart, items, places }
 
   numbers = @totes_in_use()
-  next.adopt(try next.search_for_all_of(taken_out, numbers, position(numbers, tote), effort))
+  next.apply_draft(try next.search_for_all_of(taken_out, numbers, position(numbers, tote), effort))
   next
 }
 

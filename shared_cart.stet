@@ -72,7 +72,7 @@ pub fn SharedPlan.add_order(edit self, items: [Item], effort: Size = default_eff
   order = @orders.size
   @orders.push(Order {})
   _ = @add_items(order, items)
-  @load(order, effort)
+  @bring_on(order, effort)
   order
 }
 
@@ -126,7 +126,7 @@ pub fn SharedPlan.mark_packed_weighing(
     fail TooHeavy { tote }  // The order's own plan has another number for it.
   }
 
-  @adopt(order, own, @orders[order].ids, numbers)
+  @merge_order(order, own, @orders[order].ids, numbers)
   numbers[at]
 }
 
@@ -170,7 +170,7 @@ pub fn SharedPlan.substitute(
   _ = own.substitute(position(@orders[order].ids, id), substitutes, effort)
 
   new_ids = @add_items(order, substitutes)
-  @adopt(order, own, @orders[order].ids, numbers)
+  @merge_order(order, own, @orders[order].ids, numbers)
   new_ids
 }
 
@@ -184,7 +184,7 @@ pub fn SharedPlan.improve(edit self, effort: Size = default_effort) {
   }
 
   for order in 0..@orders.size {
-    if @orders[order].is_waiting { @load(order, effort) }
+    if @orders[order].is_waiting { @bring_on(order, effort) }
   }
 }
 
@@ -291,7 +291,7 @@ fn SharedPlan.add_items(edit self, order: Size, items: [Item]) -> List<Size> {
 }
 
 // Brings a waiting order on, if there are enough spare totes.
-fn SharedPlan.load(edit self, order: Size, effort: Size) {
+fn SharedPlan.bring_on(edit self, order: Size, effort: Size) {
   proved require order < @orders.size
   claim @only_rearranges(old self)
   claim if (old @orders)[order].ids.size <= old @owners.spare_count {
@@ -303,7 +303,7 @@ fn SharedPlan.load(edit self, order: Size, effort: Size) {
   ids = @orders[order].ids.filter(id => @is_waiting(id))
   spare = Cart { ..@whole.cart, totes: @owners.spare_count }
   alone = pack_whole(ids.map(id => @whole.items[id]), spare, effort) else return
-  @adopt(order, alone, ids, @owners.lowest_spare(alone.totes_in_use().size))
+  @merge_order(order, alone, ids, @owners.lowest_spare(alone.totes_in_use().size))
   @orders[order].is_waiting = false
 }
 
@@ -329,7 +329,7 @@ fn pack_whole(items: [Item], cart: Cart, effort: Size) -> Plan? {
     has_own_key(plan, id)
   }
 
-  plan.adopt(draft)
+  plan.apply_draft(draft)
   plan
 }
 
@@ -340,12 +340,12 @@ fn SharedPlan.empty_totes(edit self, order: Size, effort: Size) {
   numbers = @totes_of(order)
   var own = @whole.excerpt(@orders[order].ids, numbers)
   own.improve(effort)
-  @adopt(order, own, @orders[order].ids, numbers)
+  @merge_order(order, own, @orders[order].ids, numbers)
 }
 
-// Takes on an order's own plan. Of the totes in `numbers`, those that it uses become the order's,
+// Copies in an order's own plan. Of the totes in `numbers`, those that it uses become the order's,
 // and the rest are spare.
-fn SharedPlan.adopt(edit self, order: Size, own: Plan, ids: [Size], numbers: [Size]) {
+fn SharedPlan.merge_order(edit self, order: Size, own: Plan, ids: [Size], numbers: [Size]) {
   proved require @whole.can_merge(own, ids, numbers)
   proved require every id in ids { @order_by_id[id] == order }
   claim @whole.has_merged(old @whole, own, ids, numbers)

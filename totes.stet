@@ -108,7 +108,7 @@ pub fn pack(items: [Item], cart: Cart, effort: Size = default_effort) -> Plan {
     }
   }
 
-  plan.adopt(draft)
+  plan.apply_draft(draft)
   plan
 }
 
@@ -252,7 +252,7 @@ pub fn Plan.substitute(
     proof one_more_is_safe(next, new_ids[0], tote)
     next.places[new_ids[0]] = :planned(tote)
   } else {
-    next.adopt(next.search_for_all_of(new_ids, numbers, home, effort) else fail :no_room)
+    next.apply_draft(next.search_for_all_of(new_ids, numbers, home, effort) else fail :no_room)
   }
 
   self = next
@@ -271,7 +271,7 @@ pub fn Plan.improve(edit self, effort: Size = default_effort) {
     }
   }
 
-  @adopt(@search_for_most(effort))
+  @apply_draft(@search_for_most(effort))
 }
 
 // Returns the ids of the items in a tote, in order.

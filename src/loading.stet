@@ -12,7 +12,7 @@ import ./search { Search, has_gained_from, has_spares_for }
 import ./trade
 
 // The pieces come highest priority first. Those that the draft already has may move, but stay on.
-pub fn load(edit draft: Layout, pieces: [Piece], effort: Size) {
+pub fn fill_cart(edit draft: Layout, pieces: [Piece], effort: Size) {
   proved require every piece in pieces { not draft.holds_id(piece.id) }
   claim draft.keeps_cart_of(old draft)
   claim has_gained_from(old draft, draft, pieces)

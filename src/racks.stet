@@ -50,8 +50,8 @@ data Rack {
 }
 
 // There's always a vacant row before and after each rack's rows. `columns` has each tote's column,
-// counting through all of the racks, and `owners` has each row's rack.
-pub type Racks { racks: List<Rack>, rows: List<Row>, owners: List<Size>, columns: List<Size> }
+// counting through all of the racks, and `rack_by_row` has each row's rack.
+pub type Racks { racks: List<Rack>, rows: List<Row>, rack_by_row: List<Size>, columns: List<Size> }
 
 // Says in one word what it takes to get a piece into a tote, so that the best is just the least.
 // - If one piece is pushed out, it's that piece's rank, with its slot in place of the low bits.
@@ -74,7 +74,7 @@ pub fn Racks.new(draft: Layout) -> Racks {
   var order = List<Size>.filled_by(counts.size, at => at)
   order.sort_by(at => -counts[at])
 
-  var racks = List.filled(order.size.ceil_div(width), Rack {}), owners: List<Size> = [0]
+  var racks = List.filled(order.size.ceil_div(width), Rack {}), rack_by_row: List<Size> = [0]
   var columns = List<Size>.filled(order.size, 0)
   for column, at in order {
     columns[at] = column
@@ -83,12 +83,12 @@ pub fn Racks.new(draft: Layout) -> Racks {
     rack.free[column % width] = draft.totes[at].base.space
     rack.bans[column % width] = draft.totes[at].base.bans
     if column % width == 0 {
-      (rack.start, rack.end) = (owners.size, owners.size)
-      owners.grow_by(counts[at] + 2, column / width)
+      (rack.start, rack.end) = (rack_by_row.size, rack_by_row.size)
+      rack_by_row.grow_by(counts[at] + 2, column / width)
     }
   }
 
-  var all = Racks { racks, rows: List.filled(owners.size, Row {}), owners, columns }
+  var all = Racks { racks, rows: List.filled(rack_by_row.size, Row {}), rack_by_row, columns }
   var indexes = List<Size>.filled_by(draft.placed.size, index => index)
   if counts.any(count => count > most_unsorted) {
     indexes.sort_by(index => -draft.placed[index].piece.priority)
@@ -299,7 +299,7 @@ inline fn Racks.insert(edit self, at: Size, entry: Entry, limit: u64) {
 
 fn Racks.add_row(edit self, number: Size, row: Size) {
   @rows.insert(row, Row {})
-  @owners.insert(row, number)
+  @rack_by_row.insert(row, number)
   for edit later in @racks[number + 1..] {
     (later.start, later.end) = (later.start + 1, later.end + 1)
   }
@@ -338,7 +338,7 @@ pub fn Racks.swap_in(edit self, at: Size, entry: Entry, edit out: List<Entry>) {
 // Does what `swap_in` does when it pushes out just the piece in this slot, and returns that piece.
 pub inline fn Racks.exchange(edit self, slot: Size, entry: Entry) -> Entry {
   out = @get(slot)
-  @racks[@owners[slot / width]].free[slot % width] +%= out.sizes -% entry.sizes
+  @racks[@rack_by_row[slot / width]].free[slot % width] +%= out.sizes -% entry.sizes
   var gap = slot
   while @get(gap + width).rank <= entry.rank {
     @set(gap, @get(gap + width))

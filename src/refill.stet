@@ -35,7 +35,7 @@ pub fn choose(edit draft: Layout, optional: [Piece], effort: Size) {
 
     // It can pay for a tote to give up many small foods for a few cleaners, since those foods may
     // then take the place of one large one elsewhere. No tote would do that for its own sake.
-    handed_over = if is_stuck { search.least_loaded(draft) } else { none }
+    handed_over = if is_stuck { search.emptiest(draft) } else { none }
     var (next, left_out) = stock.refill_all(draft, handed_over)
     allowance = min(left / 2, effort_per_piece * next.placed.size)
     var searcher = Search(allowance)
@@ -108,7 +108,7 @@ fn Stock.refill_all(self, draft: Layout, handed_over: Size?) -> (Layout, List<Pi
   (next, left_out)
 }
 
-// Gives a tote whichever load has the most pieces, and then the smallest. That may be its `own`
+// Gives a tote whichever choice has the most pieces, and then the smallest. That may be its `own`
 // again, and any of those that it doesn't take join the `waiting` ones.
 fn Stock.refill(self, edit draft: Layout, at: Size, own: [Size], edit waiting: List<Size>) {
   claim draft.keeps_cart_of(old draft) and has_gained_from(old draft, draft, @pieces)
@@ -116,28 +116,28 @@ fn Stock.refill(self, edit draft: Layout, at: Size, own: [Size], edit waiting: L
   waiting = (waiting + own).sorted()
   var best = own.sorted()
   for bans in @bans {
-    load = @fill(draft.rooms[at], bans, waiting)
-    if (-load.size, @cost(load)) < (-best.size, @cost(best)) { best = load }
+    choice = @fill(draft.rooms[at], bans, waiting)
+    if (-choice.size, @cost(choice)) < (-best.size, @cost(best)) { best = choice }
   }
 
   for position in reverse best { draft.add(@pieces[position], at) }
   remove_all(edit waiting, best)
 }
 
-fn Stock.cost(self, load: [Size]) -> F64 { load.sum(position => @pieces[position].priority) }
+fn Stock.cost(self, choice: [Size]) -> F64 { choice.sum(position => @pieces[position].priority) }
 
 // Takes each of the offered pieces that still fits, and isn't banned.
 fn Stock.fill(self, start: Room, bans: u64, offered: [Size]) -> List<Size> {
-  var room = start, load = List<Size>()
+  var room = start, choice = List<Size>()
   for position in offered {
     if not lanes.fits(room.space, 0, @least_from[position], 0) { break }
     parcel = @pieces[position].parcel
     if (parcel.marks & bans) != 0 { continue }
     room = room.after(parcel) else continue
-    load.push(position)
+    choice.push(position)
   }
 
-  load
+  choice
 }
 
 // Both lists are in order, and all that's in `gone` is in `positions`.

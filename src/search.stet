@@ -135,27 +135,27 @@ pub fn Search.add_all(edit self, edit draft: Layout, pieces: [Piece], home: Size
   true
 }
 
-// Shares out the least loaded tote that has nothing packed among the others, again and again until
+// Shares out the emptiest tote that has nothing packed among the others, again and again until
 // that fails.
 pub fn Search.empty_totes(edit self, edit draft: Layout) {
   claim draft.keeps_cart_of(old draft)
   claim every key: Key { draft.holds(key) == (old draft).holds(key) }
 
   for _ in 0..draft.totes.size {
-    var (fewer, pieces) = draft.without_tote(least_loaded(draft) else return)
+    var (fewer, pieces) = draft.without_tote(emptiest(draft) else return)
     if @squeeze_in(edit fewer, pieces, @effort, []) is not :placed { return }
     draft = fewer
   }
 }
 
-// Returns the position of the least loaded tote that has nothing packed.
-pub fn least_loaded(draft: Layout) -> Size? {
+// Returns the position of the emptiest tote that has nothing packed.
+pub fn emptiest(draft: Layout) -> Size? {
   claim if result is some(at) { at < draft.totes.size and not draft.totes[at].has_packed }
 
   var best: Size? = none, least = F64.infinity()
   for at, tote in draft.totes {
     if tote.has_packed { continue }
-    used = load(draft.rooms[at], draft.empty)
+    used = fullness(draft.rooms[at], draft.empty)
     if used < least { (best, least) = (at, used) }
   }
 
@@ -163,7 +163,7 @@ pub fn least_loaded(draft: Layout) -> Size? {
 }
 
 // The shares of its lanes that a tote has used, added up.
-fn load(room: Room, empty: Room) -> F64 {
+fn fullness(room: Room, empty: Room) -> F64 {
   var total = 0.0
   for lane, capacity in empty.counts() {
     if capacity > 0 { total += 1.0 - F64(room.counts()[lane]) / F64(capacity) }

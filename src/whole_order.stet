@@ -11,7 +11,7 @@ import ./search
 
 // Returns a layout of all the pieces, in totes that are numbered from 0, or none if it finds none.
 // That's the layout for a larger cart if it takes few enough totes, and otherwise the one that
-// `loading.load` gives. The pieces come highest priority first.
+// `loading.fill_cart` gives. The pieces come highest priority first.
 pub fn pack(empty: Room, max_totes: Size, pieces: [Piece], effort: Size) -> Layout? {
   claim if result is some(draft) { is_whole(draft, empty, max_totes, pieces) }
   claim if pieces.size <= max_totes {
@@ -39,7 +39,7 @@ spec fn is_whole(draft: Layout, empty: Room, max_totes: Size, pieces: [Piece]) -
     }
 }
 
-// Does what `loading.load` would, given that a larger cart is no help.
+// Does what `loading.fill_cart` would, given that a larger cart is no help.
 fn pack_on_this_cart(empty: Room, max_totes: Size, pieces: [Piece], effort: Size) -> Layout? {
   claim if result is some(draft) { is_whole(draft, empty, max_totes, pieces) }
 

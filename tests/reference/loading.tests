@@ -4,7 +4,7 @@ import ./layout { Layout, Piece, Tote }
 import ./search { Search }
 
 // The pieces come highest priority first.
-pub fn load(edit draft: Layout, pieces: [Piece], effort: Size) {
+pub fn fill_cart(edit draft: Layout, pieces: [Piece], effort: Size) {
   was_empty = draft.totes.is_empty()
   var searcher = Search(effort)
   if searcher.pack(edit draft, pieces) or effort == 0 { return }
@@ -68,7 +68,7 @@ fn refill_in_rounds(edit draft: Layout, optional: [Piece], effort: Size) {
   var left = Int(effort), is_stuck = false
   while left > 0 {
     var next = copy draft
-    refill_all(edit next, smallest_first, if is_stuck { search.least_loaded(draft) } else { none })
+    refill_all(edit next, smallest_first, if is_stuck { search.emptiest(draft) } else { none })
     allowance = min(left / 2, 1_000 * piece_count(next))
     var searcher = Search(allowance)
     has_all = searcher.pack(edit next, left_out(next, smallest_first).reversed())
@@ -107,21 +107,21 @@ fn take_out(edit tote: Tote, pieces: [Piece]) -> List<Piece> {
   pieces.filter(piece => has(held, piece))
 }
 
-// Adds the first of the loads with the most pieces, and then the least priority.
+// Adds the first of the choices with the most pieces, and then the least priority.
 fn refill(edit tote: Tote, own: [Piece], offered: [Piece], bans: [u64]) {
-  var loads = List<List<Piece>>.filled(1, copy own)
+  var choices = List<List<Piece>>.filled(1, copy own)
   for banned in bans {
-    var room = tote.room, load = List<Piece>()
+    var room = tote.room, choice = List<Piece>()
     for piece in offered.filter(each => (each.parcel.marks & banned) == 0) {
       room = room.after(piece.parcel) else continue
-      load.push(piece)
+      choice.push(piece)
     }
 
-    loads.push(load)
+    choices.push(choice)
   }
 
-  loads.sort_by(load => (-load.size, load.sum(piece => piece.priority)))
-  for piece in reverse loads[0] { tote.add(piece) }
+  choices.sort_by(choice => (-choice.size, choice.sum(piece => piece.priority)))
+  for piece in reverse choices[0] { tote.add(piece) }
 }
 
 // The marks that each of the four commonest goods clashes with, and then none.

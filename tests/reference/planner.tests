@@ -17,7 +17,7 @@ pub fn pack(items: [Item], cart: Cart, effort: Size = default_effort) -> Plan {
 
   // Nothing is packed yet, so the totes can close up the gaps that emptied ones left.
   for number, edit tote in draft.totes { tote.number = number }
-  plan.adopt(draft)
+  plan.apply_draft(draft)
   plan
 }
 
@@ -70,7 +70,7 @@ fn Plan.pack_anywhere(edit self, id: Int, weight: Size, tote: Size, effort: Size
   unplaced.retain(piece => piece.id == id)
   var searcher = Search(effort)
   if not searcher.add_all(edit draft, unplaced, numbers.find(tote)) { fail TooHeavy { tote } }
-  next.adopt(draft)
+  next.apply_draft(draft)
   self = next
   @mark_packed(id)
 }
@@ -91,7 +91,7 @@ fn Plan.pack_in_planned_tote(edit self, id: Int, weight: Size, effort: Size) -> 
     unplaced.retain(piece => @places[piece.id] == :planned(tote))
     var searcher = Search(effort)
     if not searcher.add_all(edit draft, unplaced, numbers.find(tote)) { fail TooHeavy { tote } }
-    next.adopt(draft)
+    next.apply_draft(draft)
   }
 
   self = next
@@ -136,12 +136,12 @@ pub fn Plan.substitute(
   var searcher = Search(effort)
   if not searcher.add_all(edit draft, unplaced, home) { fail :no_room }
 
-  next.adopt(draft)
+  next.apply_draft(draft)
   self = next
   List<Size>.filled_by(substitutes.size, offset => first_id + offset)
 }
 
-pub fn Plan.improve(edit self, effort: Size = default_effort) { @adopt(@search(effort)) }
+pub fn Plan.improve(edit self, effort: Size = default_effort) { @apply_draft(@search(effort)) }
 
 pub fn Plan.totes_in_use(self) -> List<Size> {
   var numbers = @places.filter_map(place => place.tote())
@@ -152,7 +152,7 @@ pub fn Plan.totes_in_use(self) -> List<Size> {
 
 fn Plan.search(self, effort: Size) -> Layout {
   var (draft, unplaced) = @draft(@totes_in_use())
-  loading.load(edit draft, unplaced, effort)
+  loading.fill_cart(edit draft, unplaced, effort)
   draft
 }
 
@@ -161,7 +161,7 @@ pub fn Plan.after_usual_search(take self, effort: Size) -> List<Place> {
   var (draft, unplaced) = @draft(@totes_in_use())
   var searcher = Search(effort)
   _ = searcher.pack(edit draft, unplaced)
-  @adopt(draft)
+  @apply_draft(draft)
   @places
 }
 
@@ -198,7 +198,7 @@ fn parcel_of(item: Item, scale: Scale) -> Parcel {
   scale.measure(item) else panic("an item that's too big wasn't marked as such")
 }
 
-fn Plan.adopt(edit self, draft: Layout) {
+fn Plan.apply_draft(edit self, draft: Layout) {
   for id, found in draft.totes_by_id(@places.size) {
     if is_free(@places[id]) {
       @places[id] = if found is some(tote) { :planned(tote) } else { :no_room }

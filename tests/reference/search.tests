@@ -62,11 +62,11 @@ pub fn Search.add_all(edit self, edit draft: Layout, pieces: [Piece], home: Size
   true
 }
 
-// Shares out the least loaded tote that has nothing packed among the others, again and again until
+// Shares out the emptiest tote that has nothing packed among the others, again and again until
 // that fails.
 fn Search.empty_totes(edit self, edit draft: Layout) {
   for _ in 0..draft.totes.size {
-    at = least_loaded(draft) else return
+    at = emptiest(draft) else return
     var fewer = copy draft
     emptied = fewer.totes.remove(at)
     if not @squeeze_in(edit fewer, emptied.pieces, @effort) { return }
@@ -74,13 +74,13 @@ fn Search.empty_totes(edit self, edit draft: Layout) {
   }
 }
 
-pub fn least_loaded(draft: Layout) -> Size? {
-  at = try draft.totes.find_min_by(tote => (tote.has_packed, load(tote, draft.empty)))
+pub fn emptiest(draft: Layout) -> Size? {
+  at = try draft.totes.find_min_by(tote => (tote.has_packed, fullness(tote, draft.empty)))
   if draft.totes[at].has_packed { none } else { at }
 }
 
 // The shares of its lanes that a tote has used, added up.
-fn load(tote: Tote, empty: Room) -> F64 {
+fn fullness(tote: Tote, empty: Room) -> F64 {
   var total = 0.0
   for lane, capacity in empty.counts() {
     if capacity > 0 { total += 1.0 - F64(tote.room.counts()[lane]) / F64(capacity) }

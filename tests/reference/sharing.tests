@@ -22,7 +22,7 @@ pub fn SharedPlan.add_order(edit self, items: [Item], effort: Size) -> Size {
     @order_by_id.push(order)
   }
 
-  @load(order, effort)
+  @bring_on(order, effort)
   order
 }
 
@@ -58,7 +58,7 @@ pub fn SharedPlan.improve(edit self, effort: Size) {
   }
 
   for order in 0..@is_waiting.size {
-    if @is_waiting[order] { @load(order, effort) }
+    if @is_waiting[order] { @bring_on(order, effort) }
   }
 }
 
@@ -77,7 +77,7 @@ pub fn SharedPlan.waiting_orders(self) -> List<Size> {
 
 fn below(count: Size) -> List<Size> { List<Size>.filled_by(count, number => number) }
 
-fn SharedPlan.load(edit self, order: Size, effort: Size) {
+fn SharedPlan.bring_on(edit self, order: Size, effort: Size) {
   var ids = below(@order_by_id.size)
   ids.retain(id => @order_by_id[id] == order and @whole.places[id] is not :replaced)
   (items, spare) = (ids.map(id => @whole.items[id]), @totes_of(none))
