@@ -78,7 +78,7 @@ pub fn Room.after(self, parcel: Parcel) -> Room? {
   claim (result is not none) == @fits(parcel)
 
   if not @fits(parcel) { return none }
-  Room { space: lanes.subtract(@space, parcel.sizes), bans: @bans | parcel.marks.rotate_left(32) }
+  Room { space: lanes.subtract(@space, parcel.sizes), bans: @bans | lanes.bans_for(parcel.marks) }
 }
 
 // The parcel's rounded weight, bulk, chilled space and fragile space, to rank placements by.

@@ -135,7 +135,7 @@ fn largest_mixes(classes: [Class]) -> List<Classes>? {
     invariant cover_all(mixes, classes)
 
     own: Classes = 1 << at
-    friends = classes_allowed(classes, class.marks.rotate_left(32)) | own
+    friends = classes_allowed(classes, lanes.bans_for(class.marks)) | own
 
     // A mix that has both this class and one that it clashes with becomes two.
     for index in reverse 0..mixes.size {

@@ -44,6 +44,10 @@ pub fn space_for(sizes: u64) -> u64 {
   sizes | guards
 }
 
+// Returns the marks that can't share a tote with these. An item's kinds are in one half of its
+// marks and those that it avoids are in the other, so this swaps the halves.
+pub inline fn bans_for(marks: u64) -> u64 { marks.rotate_left(32) }
+
 // The fit test, on bare words. Everything that asks whether something fits comes here, or to
 // `is_clear` if it keeps a running total.
 pub inline fn fits(space: u64, bans: u64, sizes: u64, marks: u64) -> Bool {

@@ -148,7 +148,7 @@ pub inline fn Racks.survey(edit self, entry: Entry) -> Survey {
     }
   }
 
-  bans = entry.marks.rotate_left(32)
+  bans = lanes.bans_for(entry.marks)
   rank_bits = ~@slot_bits()
   var best = [infinite; width], second_best = [infinite; width]
   for edit rack in @racks {
@@ -262,7 +262,7 @@ fn Racks.swap_cost(self, at: Size, entry: Entry) -> F64? {
   var space = @space_after(at, entry), cost: F64? = none
   for height in reverse 0..@count(at) {
     other = @get(bottom + height * width)
-    if fits(space, entry.marks.rotate_left(32), other) {
+    if fits(space, lanes.bans_for(entry.marks), other) {
       space = lanes.subtract(space, other.sizes)
     } else {
       cost = (cost else 0.0) + other.priority()
@@ -314,7 +314,7 @@ pub fn Racks.swap_in(edit self, at: Size, entry: Entry, edit out: List<Entry>) {
   var space = @space_after(at, entry), gone = 0
   for height in reverse 0..count {
     other = @get(bottom + height * width)
-    if fits(space, entry.marks.rotate_left(32), other) {
+    if fits(space, lanes.bans_for(entry.marks), other) {
       space = lanes.subtract(space, other.sizes)
       @set(bottom + (height + gone) * width, other)
     } else {

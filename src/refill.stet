@@ -73,7 +73,7 @@ fn common_bans(pieces: [Piece]) -> List<u64> {
   var all_marks: u64 = 0, counts = Map<u64, Int>()
   for piece in pieces { all_marks |= piece.parcel.marks }
   for piece in pieces {
-    counts.increment(piece.parcel.marks.rotate_left(32) & all_marks)
+    counts.increment(lanes.bans_for(piece.parcel.marks) & all_marks)
   }
 
   commonest = counts.entry_list().sorted_by(entry => -entry.value)
