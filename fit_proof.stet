@@ -1,4 +1,5 @@
-// Ties the packed words to the caller's real units, for the law in proved.stet.
+// Ties the packed words to the caller's real units. The proof that a plan's totes are safe rests
+// on this (totes_proof.stet), and so does the law for a caller's own search (proved.stet).
 
 part of fit
 
@@ -91,8 +92,6 @@ pub spec fn Scale.has_let_in(self, room: Room, items: [Item]) -> Bool {
 
   @accounts_for(room, items) and goods.can_all_share(items)
 }
-
-pub proof fn starts_empty(scale: Scale) { claim scale.has_let_in(scale.empty_room(), []) }
 
 pub proof fn lets_in_another(scale: Scale, room: Room, items: [Item], parcel: Parcel, new: Item) {
   require scale.has_let_in(room, items), scale.measure(new) == parcel
