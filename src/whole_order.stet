@@ -18,9 +18,10 @@ pub fn pack(empty: Room, max_totes: Size, pieces: [Piece], effort: Size) -> Layo
     result is some(draft) and every piece in pieces { draft.holds(piece.key()) }
   }
 
-  // It only gives up without the last search if no arrangement at all would do.
-  claim if result is none and pack_on_this_cart never called {
+  // It only gives up if no arrangement at all would do, or the last search finds none.
+  claim if result is none {
     is_hopeless(List.filled(max_totes, empty), pieces)
+      or pack_on_this_cart(empty, max_totes, pieces, effort) is none
   }
 
   // Only the cheapest stop is worth its time before a search that usually succeeds.
