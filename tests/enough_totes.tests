@@ -39,7 +39,7 @@ fn any_effort(edit rng: Rng) -> Size { rng.below(1 << rng.between(5, 15)) }
 
 test "any cart with the totes that pack asked for holds an order of mixed goods" (seed: u32) {
   var rng = random.new(seed)
-  items = List.filled_by(rng.below(60), _ => orders.draw(edit rng).item())
+  items = orders.drawn_items(edit rng, rng.below(60))
   expect_enough(items, small_cart(0).limits, any_effort(edit rng))
 }
 
@@ -70,7 +70,7 @@ fn expect_shared_as_alone(items: List<Item>, limits: Amounts, effort: Size) {
 
 test "a shared cart takes any order of mixed goods that its totes would hold alone" (seed: u32) {
   var rng = random.new(seed)
-  items = List.filled_by(rng.below(40), _ => orders.draw(edit rng).item())
+  items = orders.drawn_items(edit rng, rng.below(40))
   expect_shared_as_alone(items, small_cart(0).limits, any_effort(edit rng))
 }
 

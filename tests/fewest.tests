@@ -7,13 +7,9 @@ import ../bench/store
 import ./orders { bleach, small_cart, store_cart, weighing }
 import ./plain
 
-fn drawn_items(edit rng: Rng, count: Size) -> List<Item> {
-  List.filled_by(count, _ => orders.draw(edit rng).item())
-}
-
 test "an order of up to eight items leaves out the fewest possible" (seed: u32) {
   var rng = random.new(seed)
-  items = drawn_items(edit rng, rng.between(1, 8))
+  items = orders.drawn_items(edit rng, rng.between(1, 8))
   cart = small_cart(rng.below(5))
   plan = totes.pack(items, cart)
   loads = List<List<Item>>.filled(cart.totes, [])
@@ -43,7 +39,7 @@ fn fewest_after(plan: Plan) -> Int {
 
 test "improve leaves out the fewest possible of up to eight items" (seed: u32) {
   var rng = random.new(seed)
-  var plan = totes.pack(drawn_items(edit rng, 8), small_cart(rng.between(1, 3)), effort: 0)
+  var plan = totes.pack(orders.drawn_items(edit rng, 8), small_cart(rng.between(1, 3)), effort: 0)
   for id in 0..8 {
     if plan.places[id] is not :planned(_) { continue }
     match rng.below(4) {

@@ -45,8 +45,11 @@ test "an item that avoids its own kind goes one to a tote" {
 }
 
 type Small = Int where 0 <= it <= 32_767
-type FewKinds = u32 where it < 8
-data Drawn { amounts: [Small; 4], kinds: FewKinds, avoids: FewKinds }
+type AnyOfThreeKinds = u32 where it < 8
+
+// Unlike an order's drawn items, these reach a lane's high bits, and may have several kinds or
+// none.
+data Offer { sizes: [Small; 4], kinds: AnyOfThreeKinds, avoids: AnyOfThreeKinds }
 
 fn amounts(all: [Small; 4], divisor: Int) -> Amounts {
   Amounts {
@@ -57,11 +60,10 @@ fn amounts(all: [Small; 4], divisor: Int) -> Amounts {
   }
 }
 
-test "limits that need no rounding give the plain answer" (drawn: List<Drawn>, all: [Small; 4]) {
+test "limits that need no rounding give the plain answer" (offers: List<Offer>, all: [Small; 4]) {
   limits = amounts(all, 1)
   var held = List<Item>()
-  for each_drawn in drawn {
-    Drawn { amounts: sizes, kinds, avoids } = each_drawn
+  for Offer { sizes, kinds, avoids } in offers {
     held.push(Item { size: amounts(sizes, 4), kinds, avoids })
     expect admits(held, limits) == plain.is_safe(held, limits)
     if not plain.is_safe(held, limits) { _ = held.pop() }

@@ -41,6 +41,8 @@ pub fn Drawn.item(self) -> Item {
   }
 }
 
+pub fn items_of(drawn: [Drawn]) -> List<Item> { drawn.map(one => one.item()) }
+
 // A drawn item can be too big for this cart's fragile space.
 pub fn small_cart(count: FewTotes) -> Cart {
   Cart { totes: count, limits: Amounts { weight: 15, bulk: 20, chilled: 18, fragile: 8 } }
@@ -50,6 +52,10 @@ pub fn small_cart(count: FewTotes) -> Cart {
 pub fn draw(edit rng: random.Rng) -> Drawn {
   size: [Little; 4] = [rng.below(10), rng.below(10), rng.below(10), rng.below(5)]
   Drawn { size, kind: rng.below(6), avoided: if rng.chance(0.25) { rng.below(6) } else { none } }
+}
+
+pub fn drawn_items(edit rng: random.Rng, count: Size) -> List<Item> {
+  List.filled_by(count, _ => draw(edit rng).item())
 }
 
 // Products differ widely in which limit they use up. One in five is a cleaner, and a few go one to

@@ -26,7 +26,7 @@ test "what's left out is reported, with the reason" {
 }
 
 test "a crowded order keeps the rules" (drawn: List<Drawn>, count: FewTotes, effort: Effort) {
-  plan = totes.pack(drawn.map(one => one.item()), small_cart(count), effort)
+  plan = totes.pack(orders.items_of(drawn), small_cart(count), effort)
   plain.expect_sound(plan)
   plain.expect_no_easy_room(plan)
 }
@@ -58,7 +58,7 @@ test "a swap gets the last item onto a full cart" {
 }
 
 test "searching never leaves out more, or uses more totes" (drawn: List<Drawn>, count: FewTotes) {
-  items = drawn.map(one => one.item())
+  items = orders.items_of(drawn)
   quick = totes.pack(items, small_cart(count), effort: 0)
   searched = totes.pack(items, small_cart(count), effort: 1_000)
   expect searched.left_out().size <= quick.left_out().size
@@ -68,7 +68,7 @@ test "searching never leaves out more, or uses more totes" (drawn: List<Drawn>, 
 // The search doesn't promise the best plan, so these orders are fixed and not generated.
 test "small orders take as few totes as trying every way would" {
   var rng = random.new(each(0..100))
-  items = List.filled_by(9, _ => orders.draw(edit rng).item())
+  items = orders.drawn_items(edit rng, 9)
   cart = Cart { ..small_cart(0), totes: items.size }
   plan = totes.pack(items, cart, effort: 3_000)
   var one_fewer = List<List<Item>>.filled(plan.totes_in_use().size - 1, [])

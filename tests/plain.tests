@@ -1,6 +1,6 @@
 // The spec's rules, in real units and with no bit tricks.
 
-import totes { Amounts, Item, Plan, SharedPlan }
+import totes { Amounts, Cart, Item, Place, Plan, SharedPlan }
 
 pub fn is_within(items: [Item], limits: Amounts) -> Bool {
   items.sum(item => item.size.weight) <= limits.weight
@@ -23,43 +23,63 @@ pub fn items_in(plan: Plan, tote: Size) -> List<Item> {
   plan.contents(tote).map(id => plan.items[id])
 }
 
-// What has to be true of a plan after every call.
-pub fn expect_sound(plan: Plan) {
-  var ids = plan.left_out()
-  for tote in plan.totes_in_use() {
-    expect tote < plan.cart.totes
-    expect is_safe(items_in(plan, tote), plan.cart.limits)
-    ids.append(plan.contents(tote))
-  }
-
-  wanted = List.filled_by(plan.items.size, id => id).filter(id => plan.places[id] is not :replaced)
-  expect ids.sorted() == wanted
-  for id in wanted {
-    expect (plan.places[id] is :too_big) == not is_within([plan.items[id]], plan.cart.limits)
-  }
-}
-
-// What has to be true of a shared cart's plan after every call.
-pub fn expect_shared_sound(plan: SharedPlan) {
-  (items, places, limits) = (plan.items(), plan.places(), plan.cart().limits)
-  var ids = plan.left_out()
-  for tote in plan.totes_in_use() {
-    contents = plan.contents(tote)
-    expect tote < plan.cart().totes
-    expect is_safe(contents.map(id => items[id]), limits)
-    expect contents.all(id => plan.order_of(id) == plan.owner_of(tote))
-    ids.append(contents)
+// Every tote is safe, and every item that's wanted is listed once, in a tote or as left out.
+fn expect_safe_and_complete(
+  cart: Cart,
+  items: [Item],
+  places: [Place],
+  left_out: [Size],
+  in_use: [Size],
+  contents: fn(Size) -> List<Size>,
+) {
+  var ids = copy left_out
+  for tote in in_use {
+    held = contents(tote)
+    expect tote < cart.totes
+    expect is_safe(held.map(id => items[id]), cart.limits)
+    ids.append(held)
   }
 
   wanted = List.filled_by(items.size, id => id).filter(id => places[id] is not :replaced)
   expect ids.sorted() == wanted
-  waiting = plan.waiting_orders()
   for id in wanted {
-    is_too_big = not is_within([items[id]], limits)
-    waits = not is_too_big and waiting.any(order => plan.order_of(id) == order)
-    expect (places[id] is :too_big) == is_too_big
+    expect (places[id] is :too_big) == not is_within([items[id]], cart.limits)
+  }
+}
+
+// What has to be true of a plan after every call.
+pub fn expect_sound(plan: Plan) {
+  expect_safe_and_complete(
+    plan.cart,
+    plan.items,
+    plan.places,
+    plan.left_out(),
+    plan.totes_in_use(),
+    tote => plan.contents(tote),
+  )
+}
+
+// What has to be true of a shared cart's plan after every call.
+pub fn expect_shared_sound(plan: SharedPlan) {
+  expect_safe_and_complete(
+    plan.cart(),
+    plan.items(),
+    plan.places(),
+    plan.left_out(),
+    plan.totes_in_use(),
+    tote => plan.contents(tote),
+  )
+
+  for tote in plan.totes_in_use() {
+    expect plan.contents(tote).all(id => plan.order_of(id) == plan.owner_of(tote))
+  }
+
+  waiting = plan.waiting_orders()
+  for id, place in plan.places() {
+    if place is :replaced { continue }
+    waits = place is not :too_big and waiting.any(order => plan.order_of(id) == order)
     expect plan.is_waiting(id) == waits
-    expect (places[id].tote() is none) == (is_too_big or waits)
+    expect (place.tote() is none) == (place is :too_big or waits)
   }
 }
 

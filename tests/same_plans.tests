@@ -3,6 +3,7 @@
 import random { Rng }
 import totes { Amounts, Cart, Item, Place }
 import ../bench/store { Order }
+import ./answers { answer }
 import ./orders { Effort }
 import ./reference/planner
 
@@ -29,16 +30,13 @@ fn expect_same_plans(order: Order, effort: Size) {
 
     if offered is some(item) {
       packs = List.filled(if id % 3 == 0 { 2 } else { 1 }, item)
-      ids = "{plan.substitute(id, packs, effort)}" catch refusal { "{refusal}" }
-      expected = "{reference.substitute(id, packs, effort)}" catch refusal { "{refusal}" }
+      ids = answer(() => plan.substitute(id, packs, effort))
+      expected = answer(() => reference.substitute(id, packs, effort))
       expect ids == expected and plan.places == reference.places
     } else if id % 4 == 1 {
       weight = order.items[id - 1].size.weight
-      tote = "{plan.mark_packed_weighing(id, weight, effort)}" catch refusal { "{refusal}" }
-      expected = "{reference.mark_packed_weighing(id, weight, effort)}" catch refusal {
-        "{refusal}"
-      }
-
+      tote = answer(() => plan.mark_packed_weighing(id, weight, effort))
+      expected = answer(() => reference.mark_packed_weighing(id, weight, effort))
       expect tote == expected and plan.places == reference.places
     } else if plan.places[id] is :planned(_) {
       expect plan.mark_packed(id) == reference.mark_packed(id)

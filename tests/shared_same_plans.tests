@@ -3,7 +3,8 @@
 
 import random { Rng }
 import totes { Cart, Item, SharedPlan }
-import ./orders { Drawn, Effort, FewTotes, RealWeight, small_cart }
+import ./answers { answer }
+import ./orders { Drawn, Effort, FewTotes, RealWeight, items_of, small_cart }
 import ./plain
 import ./reference/sharing
 
@@ -15,29 +16,24 @@ type Step =
   | add_order(List<Drawn>)
   | improve
 
-fn items_of(drawn: [Drawn]) -> List<Item> { drawn.map(one => one.item()) }
-
 fn take_step(edit plan: SharedPlan, edit reference: sharing.SharedPlan, step: Step, effort: Size) {
   match step {
     :mark_packed(pick) => {
       id = Int(pick) % (plan.items().size + 1)
-      tote = "{plan.mark_packed(id)}" catch refusal { "{refusal}" }
-      expected = "{reference.whole.mark_packed(id)}" catch refusal { "{refusal}" }
+      tote = answer(() => plan.mark_packed(id))
+      expected = answer(() => reference.whole.mark_packed(id))
       expect tote == expected
     }
     :weigh(pick, weight) => {
       id = Int(pick) % (plan.items().size + 1)
-      tote = "{plan.mark_packed_weighing(id, weight, effort)}" catch refusal { "{refusal}" }
-      expected = "{reference.mark_packed_weighing(id, weight, effort)}" catch refusal {
-        "{refusal}"
-      }
-
+      tote = answer(() => plan.mark_packed_weighing(id, weight, effort))
+      expected = answer(() => reference.mark_packed_weighing(id, weight, effort))
       expect tote == expected
     }
     :substitute(pick, drawn) => {
       id = Int(pick) % (plan.items().size + 1)
-      ids = "{plan.substitute(id, items_of(drawn), effort)}" catch refusal { "{refusal}" }
-      expected = "{reference.substitute(id, items_of(drawn), effort)}" catch refusal { "{refusal}" }
+      ids = answer(() => plan.substitute(id, items_of(drawn), effort))
+      expected = answer(() => reference.substitute(id, items_of(drawn), effort))
       expect ids == expected
     }
     :add_order(drawn) => {

@@ -63,7 +63,7 @@ test "any shop keeps the rules" (
   steps: List<Step>,
   effort: Effort,
 ) {
-  var plan = totes.pack(drawn.map(one => one.item()), small_cart(count), effort: 0)
+  var plan = totes.pack(orders.items_of(drawn), small_cart(count), effort: 0)
   for step in steps {
     check_step(edit plan, step, effort, one => one.item())
     if step is :improve { plain.expect_no_easy_room(plan) }
@@ -113,7 +113,7 @@ test "a like-for-like substitute always fits, and moves nothing" (
   drawn: List<Drawn>,
   count: FewTotes,
 ) {
-  var plan = totes.pack(drawn.map(one => one.item()), small_cart(count), effort: 100)
+  var plan = totes.pack(orders.items_of(drawn), small_cart(count), effort: 100)
   for id in 0..drawn.size {
     if plan.places[id] is not :planned(_) { continue }
     var expected = plan.places + [plan.places[id]]
@@ -125,7 +125,7 @@ test "a like-for-like substitute always fits, and moves nothing" (
 
 test "a real weight that can't have its planned tote goes where a substitute would" (seed: u32) {
   var rng = random.new(seed)
-  items = List.filled_by(rng.between(2, 16), _ => orders.draw(edit rng).item())
+  items = orders.drawn_items(edit rng, rng.between(2, 16))
   var plan = totes.pack(items, small_cart(rng.between(1, 6)), 1_000)
   for id, listed in items {
     :planned(planned) = plan.places[id] else continue
@@ -148,7 +148,7 @@ test "a real weight that can't have its planned tote goes where a substitute wou
 // The search doesn't promise to find every fit, so these orders are fixed and not generated.
 test "in small orders, a substitute is refused only if trying every way would fail" {
   var rng = random.new(each(0..100))
-  var plan = totes.pack(List.filled_by(7, _ => orders.draw(edit rng).item()), small_cart(3), 1_000)
+  var plan = totes.pack(orders.drawn_items(edit rng, 7), small_cart(3), 1_000)
   var loose: List<Item> = [orders.draw(edit rng).item()], packed = List<List<Item>>.filled(3, [])
   for id in 1..plan.items.size {
     if plan.places[id] is not :planned(_) { continue }
@@ -168,7 +168,7 @@ test "in small orders, a substitute is refused only if trying every way would fa
 
 test "in small orders, a real weight is refused only if trying every way would fail" {
   var rng = random.new(each(0..100))
-  var plan = totes.pack(List.filled_by(7, _ => orders.draw(edit rng).item()), small_cart(3), 1_000)
+  var plan = totes.pack(orders.drawn_items(edit rng, 7), small_cart(3), 1_000)
   :planned(tote) = plan.places[0] else return
   var heavy = copy plan.items[0]
   heavy.size.weight += rng.between(1, 8)
