@@ -14,6 +14,9 @@ pub fn cart_of(count: Size) -> Cart {
   Cart { totes: count, limits: Amounts { weight: 10, bulk: 0 } }
 }
 
+// On that cart, first fit makes 5 + 4, 4 + 3 + 2 and 2, and no single move helps.
+pub const awkward: List<Size> = [5, 4, 4, 3, 2, 2]
+
 // Each tote holds 12 kg.
 pub fn store_cart(count: Size) -> Cart {
   Cart { totes: count, limits: Amounts { weight: 12_000, bulk: 0 } }

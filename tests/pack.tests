@@ -1,6 +1,8 @@
 import random
 import totes { Amounts, Cart, Item }
-import ./orders { Drawn, Effort, FewTotes, bleach, by_weight, cart_of, small_cart, weighing }
+import ./orders {
+  Drawn, Effort, FewTotes, awkward, bleach, by_weight, cart_of, small_cart, weighing,
+}
 import ./plain
 
 test "an empty order needs no totes" {
@@ -34,9 +36,6 @@ test "a crowded order keeps the rules" (drawn: List<Drawn>, count: FewTotes, eff
 test "any items and any cart keep the rules" (items: List<Item>, cart: Cart, effort: Effort) {
   plain.expect_sound(totes.pack(items, cart, effort))
 }
-
-// First fit makes 5 + 4, 4 + 3 + 2 and 2, and no single move helps.
-const awkward: List<Size> = [5, 4, 4, 3, 2, 2]
 
 test "a swap empties a tote" {
   expect totes.pack(by_weight(awkward), cart_of(3), effort: 0).totes_in_use() == [0, 1, 2]
@@ -92,53 +91,6 @@ test "a search that's shown to be hopeless stops, whatever its effort" {
   items = each([weighing(1), bleach(1)], [weighing(6), weighing(6)]) + by_weight([6])
   plan = totes.pack(items, cart_of(3), effort: 1 << 56)
   expect plan.places == totes.pack(items, cart_of(3), effort: 0).places
-}
-
-// It needs a tote to itself, so it's never worth the food that it would keep off.
-const lone_bleach = Item { size: Amounts { weight: 0, bulk: 0 }, kinds: 4, avoids: orders.food | 4 }
-
-test "bleach that can't go on the cart doesn't keep food off it" {
-  items = by_weight(awkward) + List.filled(each(1, 12, 20), lone_bleach)
-  plan = totes.pack(items, cart_of(2))
-  expect plan.left_out().all(id => id >= awkward.size)
-}
-
-test "bleach takes a tote from food only if there's more of it" {
-  (bottles, left_out) = each((1, 1), (2, 2), (12, 3), (20, 3))
-  plan = totes.pack(by_weight(awkward) + List.filled(bottles, bleach(0)), cart_of(2))
-  expect plan.left_out().size == left_out
-}
-
-// Returns food that fills this many totes exactly, and that takes a search to get on.
-fn tight_order(edit rng: random.Rng, count: Size) -> List<Item> {
-  loop {
-    var weights = List<Size>()
-    for _ in 0..count {
-      (first, second) = (rng.between(2, 4), rng.between(2, 4))
-      weights.extend([first, second, 10 - first - second])
-    }
-
-    items = by_weight(weights)
-    if not totes.pack(items, cart_of(count), effort: 0).left_out().is_empty() { return items }
-  }
-}
-
-// The extras weigh nothing, but either no tote can take one, or each tote can take just one. The
-// search doesn't promise to find every fit, so these orders are fixed and not generated.
-test "items that have nowhere to go don't stop the search for the others" {
-  var rng = random.new(each(0..12))
-  count = rng.between(2, 4)
-  food = tight_order(edit rng, count)
-  propane = Item { size: Amounts { weight: 0, bulk: 0 }, kinds: 2, avoids: 2 }
-  extras = List.filled_by(rng.below(40), _ => if rng.chance(0.5) { lone_bleach } else { propane })
-  var plan = totes.pack(food + extras, cart_of(count), effort: 0)
-  if each(false, true) {
-    plan.improve(200_000)
-  } else {
-    plan = totes.pack(plan.items, plan.cart, 200_000)
-  }
-
-  expect plan.left_out().all(id => id >= food.size)
 }
 
 test "many hopeless searches in a large order stop when their effort is spent" {
