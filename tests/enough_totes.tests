@@ -1,8 +1,8 @@
 // A store asks how many totes an order takes, and then loads that many.
 
-import random { Rng }
+import random
 import totes { Amounts, Cart, Item }
-import ./orders { by_weight, small_cart, store_cart }
+import ./orders { any_effort, by_weight, small_cart, store_cart }
 import ./plain
 
 test "eighteen items that took two of twenty totes fit a cart of two" {
@@ -34,9 +34,6 @@ fn expect_enough(items: [Item], limits: Amounts, effort: Size) {
   }
 }
 
-// A search's luck matters most when it barely has the effort, so this draws from every scale.
-fn any_effort(edit rng: Rng) -> Size { rng.below(1 << rng.between(5, 15)) }
-
 test "any cart with the totes that pack asked for holds an order of mixed goods" (seed: u32) {
   var rng = random.new(seed)
   items = orders.drawn_items(edit rng, rng.below(60))
@@ -49,33 +46,4 @@ test "any cart with the totes that pack asked for holds an order of a few produc
   weights = List.filled_by(rng.between(2, 6), _ => 100 * rng.between(5, 60)) + [12_001]
   items = List.filled_by(rng.below(80), _ => orders.weighing(weights[rng.below(weights.size)]))
   expect_enough(items, store_cart(0).limits, any_effort(edit rng))
-}
-
-// The order has the plan for its need if the totes are enough for that, and else the plan for just
-// those totes. It only waits if that one leaves something out.
-fn expect_shared_as_alone(items: List<Item>, limits: Amounts, effort: Size) {
-  asked = totes.pack(items, Cart { totes: items.size, limits }, effort)
-  need = asked.totes_in_use().size
-  for count in max(need - 2, 0)..=need {
-    cart = Cart { totes: count, limits }
-    alone = if count == need { asked } else { totes.pack(items, cart, effort) }
-    shared = totes.pack_shared([items], cart, effort)
-    if alone.places.has(:no_room) {
-      expect shared.waiting_orders() == [0]
-    } else {
-      expect shared.waiting_orders() == [] and shared.places() == alone.places
-    }
-  }
-}
-
-test "a shared cart takes any order of mixed goods that its totes would hold alone" (seed: u32) {
-  var rng = random.new(seed)
-  items = orders.drawn_items(edit rng, rng.below(40))
-  expect_shared_as_alone(items, small_cart(0).limits, any_effort(edit rng))
-}
-
-test "a shared cart takes any order of heavy goods that its totes would hold alone" (seed: u32) {
-  var rng = random.new(seed)
-  items = List.filled_by(rng.below(30), _ => orders.weighing(500 * rng.between(3, 14)))
-  expect_shared_as_alone(items, store_cart(0).limits, any_effort(edit rng))
 }

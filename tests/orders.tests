@@ -78,3 +78,6 @@ pub fn any_order(edit rng: random.Rng, most: Size) -> List<Item> {
   products = List.filled_by(rng.between(2, 3 << rng.below(4)), _ => any_product(edit rng))
   List.filled_by(rng.between(9, most), _ => products[rng.below(products.size)])
 }
+
+// A search's luck matters most when it barely has the effort, so this draws from every scale.
+pub fn any_effort(edit rng: random.Rng) -> Size { rng.below(1 << rng.between(5, 15)) }

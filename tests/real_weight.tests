@@ -1,8 +1,9 @@
 // Gives an item's real weight as it's packed, in a single order.
 
+import random
 import totes { Amounts, Cart, Item, Plan, TooHeavy }
 import ./answers { answer }
-import ./orders { by_weight, food, grocery_cart, store_cart, weighing }
+import ./orders { by_weight, food, grocery_cart, small_cart, store_cart, weighing }
 import ./plain
 
 fn plan_for(count: Size, weights: [Size]) -> Plan {
@@ -174,4 +175,55 @@ test "a refused weight is explained in its own words" {
   var plan = plan_for(1, [1_000])
   expect answer(() => plan.mark_packed_weighing(0, 12_001))
     == "no room was found for the item at its real weight"
+}
+
+test "a real weight that can't have its planned tote goes where a substitute would" (seed: u32) {
+  var rng = random.new(seed)
+  items = orders.drawn_items(edit rng, rng.between(2, 16))
+  var plan = totes.pack(items, small_cart(rng.between(1, 6)), 1_000)
+  for id, listed in items {
+    :planned(planned) = plan.places[id] else continue
+    real = Item { ..listed, size: Amounts { ..listed.size, weight: rng.below(17) } }
+    effort = rng.below(1_000)
+    var substituted = copy plan
+    _ = substituted.mark_packed(substituted.substitute(id, [real], effort)[0]) catch _ {}
+    tote = plan.mark_packed_weighing(id, real.size.weight, effort) catch TooHeavy(_) {
+      expect substituted.places == plan.places
+      continue
+    }
+
+    if tote == planned { continue }
+    var expected = copy substituted.places
+    _ = expected.swap_remove(id)  // The substitute is last, so it takes the original's id.
+    expect plan.places == expected and plan.items[id] == real
+  }
+}
+
+// The search doesn't promise to find every fit, so these orders are fixed and not generated.
+test "in small orders, a real weight is refused only if trying every way would fail" {
+  var rng = random.new(each(0..100))
+  var plan = totes.pack(orders.drawn_items(edit rng, 7), small_cart(3), 1_000)
+  :planned(tote) = plan.places[0] else return
+  var heavy = copy plan.items[0]
+  heavy.size.weight += rng.between(1, 8)
+  var loose = List<Item>(), packed = List<List<Item>>.filled(3, [])
+  for id in 1..plan.items.size {
+    if plan.places[id] is not :planned(_) { continue }
+    if rng.chance(0.3) {
+      packed[plan.mark_packed(id)].push(plan.items[id])
+    } else {
+      loose.push(plan.items[id])
+    }
+  }
+
+  limits = plan.cart.limits
+  var at_home = copy packed
+  at_home[tote].push(heavy)
+  if plain.is_safe(at_home[tote], limits) and plain.can_add(loose, edit at_home, limits) {
+    expect plan.mark_packed_weighing(0, heavy.size.weight, effort: 3_000) == tote
+  } else if plain.can_add(loose + [heavy], edit packed, limits) {
+    expect plan.mark_packed_weighing(0, heavy.size.weight, effort: 3_000) != tote
+  } else {
+    expect plan.mark_packed_weighing(0, heavy.size.weight, effort: 3_000) fails TooHeavy { tote }
+  }
 }

@@ -1,7 +1,8 @@
 // Loads several orders onto one cart.
 
-import totes { Amounts, Item }
-import ./orders { by_weight, grocery_cart, store_cart }
+import random
+import totes { Amounts, Cart, Item }
+import ./orders { any_effort, by_weight, grocery_cart, small_cart, store_cart }
 import ./plain
 
 test "two small orders each get a tote of their own" {
@@ -94,4 +95,33 @@ test "asking about an item, a tote or an order that doesn't exist finds nothing"
   expect plan.places().get(unknown) is none
   expect plan.owner_of(unknown) is none and plan.contents(unknown) == []
   expect plan.totes_of(unknown) == []
+}
+
+// The order has the plan for its need if the totes are enough for that, and else the plan for just
+// those totes. It only waits if that one leaves something out.
+fn expect_shared_as_alone(items: List<Item>, limits: Amounts, effort: Size) {
+  asked = totes.pack(items, Cart { totes: items.size, limits }, effort)
+  need = asked.totes_in_use().size
+  for count in max(need - 2, 0)..=need {
+    cart = Cart { totes: count, limits }
+    alone = if count == need { asked } else { totes.pack(items, cart, effort) }
+    shared = totes.pack_shared([items], cart, effort)
+    if alone.places.has(:no_room) {
+      expect shared.waiting_orders() == [0]
+    } else {
+      expect shared.waiting_orders() == [] and shared.places() == alone.places
+    }
+  }
+}
+
+test "a shared cart takes any order of mixed goods that its totes would hold alone" (seed: u32) {
+  var rng = random.new(seed)
+  items = orders.drawn_items(edit rng, rng.below(40))
+  expect_shared_as_alone(items, small_cart(0).limits, any_effort(edit rng))
+}
+
+test "a shared cart takes any order of heavy goods that its totes would hold alone" (seed: u32) {
+  var rng = random.new(seed)
+  items = List.filled_by(rng.below(30), _ => orders.weighing(500 * rng.between(3, 14)))
+  expect_shared_as_alone(items, store_cart(0).limits, any_effort(edit rng))
 }

@@ -1,6 +1,8 @@
+import random
 import totes { Amounts, Cart, Item }
 import ./answers { answer }
-import ./orders { bleach, by_weight, cart_of, grocery_cart, weighing }
+import ./orders { Drawn, FewTotes, bleach, by_weight, cart_of, grocery_cart, small_cart, weighing }
+import ./plain
 
 test "a substitute takes the place of the original, even if an earlier tote has room" {
   var plan = totes.pack(by_weight([7, 6]), cart_of(2))
@@ -104,4 +106,39 @@ test "a substitute can take the place of two items" {
   expect plan.mark_packed(1) == 0
   expect plan.substitute(4, [bleach(9)]) == [5]
   expect plan.contents(0) == [1, 5] and plan.contents(1) == [0, 2, 3]
+}
+
+test "a like-for-like substitute always fits, and moves nothing" (
+  drawn: List<Drawn>,
+  count: FewTotes,
+) {
+  var plan = totes.pack(orders.items_of(drawn), small_cart(count), effort: 100)
+  for id in 0..drawn.size {
+    if plan.places[id] is not :planned(_) { continue }
+    var expected = plan.places + [plan.places[id]]
+    expected[id] = :replaced
+    _ = plan.substitute(id, [drawn[id].item()], effort: 0)
+    expect plan.places == expected
+  }
+}
+
+// The search doesn't promise to find every fit, so these orders are fixed and not generated.
+test "in small orders, a substitute is refused only if trying every way would fail" {
+  var rng = random.new(each(0..100))
+  var plan = totes.pack(orders.drawn_items(edit rng, 7), small_cart(3), 1_000)
+  var loose: List<Item> = [orders.draw(edit rng).item()], packed = List<List<Item>>.filled(3, [])
+  for id in 1..plan.items.size {
+    if plan.places[id] is not :planned(_) { continue }
+    if rng.chance(0.4) {
+      packed[plan.mark_packed(id)].push(plan.items[id])
+    } else {
+      loose.push(plan.items[id])
+    }
+  }
+
+  if plain.can_add(loose, edit packed, plan.cart.limits) {
+    expect plan.substitute(0, loose[..1], effort: 3_000) == [7]
+  } else {
+    expect plan.substitute(0, loose[..1], effort: 3_000) fails :no_room
+  }
 }
