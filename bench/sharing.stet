@@ -11,6 +11,10 @@ const order_count = 2_000
 // Each time is the best of this many, since other work may share the machine.
 const tries = 5
 
+data Times { alone: Duration, together: Duration }
+
+fn Times.is_quick(self) -> Bool { @together < @alone * 2 + 5ms }
+
 // Returns the number of totes that they take.
 fn pack_one_by_one(orders: [Order]) -> Int {
   orders.sum(order => {
@@ -29,45 +33,57 @@ fn shop(edit plan: SharedPlan, substitutes: [Item?]) {
   }
 }
 
-fn compare(name: Str, orders: [Order]) -> Bool {
-  lists = orders.map(order => order.items)
-  var alone = 1h, together = 1h, shopping = 1h
+fn time_shopping(loaded: SharedPlan, orders: [Order]) -> Duration {
+  var best = 1h
   for _ in 0..tries {
+    var plan = copy loaded
     start = Clock.monotonic()
-    cart = Cart { ..orders[0].cart, totes: pack_one_by_one(orders) }
-    packed = Clock.monotonic()
-    var plan = totes.pack_shared(lists, cart)
-    loaded = Clock.monotonic()
-    if plan.totes_in_use().size != cart.totes or plan.waiting_orders() != [] { return false }
     shop(edit plan, orders.flat_map(order => order.substitutes))
-    alone = min(alone, packed - start)
-    together = min(together, loaded - packed)
-    shopping = min(shopping, Clock.monotonic() - loaded)
+    best = min(best, Clock.monotonic() - start)
   }
 
-  Console.print("{orders.size} {name}: {together} to load, and {alone} one by one")
-  Console.print("  {shopping} to shop")
-  together < alone * 2 + 5ms
+  best
+}
+
+// Returns the plan for a shared cart of this many totes, and how long that and the orders' own
+// plans take to make.
+fn time_loading(orders: [Order], tote_count: Size) -> (SharedPlan, Times) {
+  lists = orders.map(order => order.items)
+  cart = Cart { ..orders[0].cart, totes: tote_count }
+  var times = Times { alone: 1h, together: 1h }
+  var plan = totes.pack_shared([], cart)
+  for _ in 0..tries {
+    start = Clock.monotonic()
+    _ = pack_one_by_one(orders)
+    packed = Clock.monotonic()
+    loaded = totes.pack_shared(lists, cart)
+    times.together = min(times.together, Clock.monotonic() - packed)
+    times.alone = min(times.alone, packed - start)
+    plan = loaded
+  }
+
+  (plan, times)
+}
+
+// The cart has just enough totes for every order.
+fn compare_all_on(name: Str, orders: [Order]) -> Bool {
+  (plan, times) = time_loading(orders, pack_one_by_one(orders))
+  if plan.totes_in_use().size != plan.cart().totes or plan.waiting_orders() != [] { return false }
+  Console.print("{orders.size} {name}: {times.together} to load, and {times.alone} one by one")
+  Console.print("  {time_shopping(plan, orders)} to shop")
+  times.is_quick()
 }
 
 // The cart is one tote short for the smallest order, since near misses are the slowest to turn
 // away.
 fn compare_waiting(name: Str, orders: [Order]) -> Bool {
-  lists = orders.map(order => order.items)
   least = orders.map(order => pack_one_by_one([order])).min() else panic("there are no orders")
-  cart = Cart { ..orders[0].cart, totes: least - 1 }
-  var alone = 1h, together = 1h, waiting = 0
-  for _ in 0..tries {
-    start = Clock.monotonic()
-    _ = pack_one_by_one(orders)
-    packed = Clock.monotonic()
-    waiting = totes.pack_shared(lists, cart).waiting_orders().size
-    alone = min(alone, packed - start)
-    together = min(together, Clock.monotonic() - packed)
-  }
-
-  Console.print("{waiting} of {orders.size} {name} wait: {together}, and {alone} one by one")
-  waiting > orders.size / 2 and together < alone * 2 + 5ms
+  (plan, times) = time_loading(orders, least - 1)
+  waiting = plan.waiting_orders().size
+  Console.print(
+    "{waiting} of {orders.size} {name} wait: {times.together}, and {times.alone} one by one"
+  )
+  waiting > orders.size / 2 and times.is_quick()
 }
 
 // Only two of these fit a tote, though their total weight would fit in far fewer totes.
@@ -88,7 +104,7 @@ fn main() -> u8 {
   var are_quick = List<Bool>()
   for size in [1, 5, 25, 70] {
     orders = orders_of(edit rng, size)
-    are_quick.push(compare("orders of {size}", orders))
+    are_quick.push(compare_all_on("orders of {size}", orders))
     are_quick.push(compare_waiting("orders of {size}", orders))
   }
 

@@ -2,8 +2,14 @@
 // wrong, or a tote ends up too heavy.
 
 import random { Rng }
-import totes { Cart, Item, Place, TooHeavy }
+import totes { Cart, Item, Place, Refusal, TooHeavy }
 import ./store { Order }
+
+data Tally { spent: Duration = 0s, packed: Int = 0, refused: Int = 0 }
+
+Tally is Shown {
+  fn text(self) -> Text { "{@spent} to pack {@packed} and refuse {@refused}" }
+}
 
 // Each is within a fifth of the listed weight.
 fn real_weights(edit rng: Rng, items: [Item]) -> List<Size> {
@@ -20,48 +26,49 @@ fn is_right(cart: Cart, items: [Item], places: [Place], weights: [Size]) -> Bool
   loads.all(load => load <= cart.limits.weight)
 }
 
-// Packs up to `most` items of each order, on its own cart.
-fn shop_one_by_one(edit rng: Rng, orders: [Order], most: Size) -> Bool {
-  var spent = 0s, packed = 0, refused = 0
-  for order in orders {
-    weights = real_weights(edit rng, order.items)
-    var plan = totes.pack(order.items, order.cart)
-    start = Clock.monotonic()
-    for id, weight in weights.first_items(most) {
-      if plan.places[id] is not :planned(_) { continue }
-      _ = plan.mark_packed_weighing(id, weight) catch TooHeavy(_) {
-        refused += 1
-        continue
-      }
-
-      packed += 1
+// Times `weigh` on each id and its real weight. It returns the tote, or none if none was planned.
+fn Tally.shop(edit self, weights: [Size], weigh: fn(Size, Size) -> Size? fails Refusal | TooHeavy) {
+  start = Clock.monotonic()
+  for id, weight in weights {
+    tote = weigh(id, weight) catch TooHeavy(_) {
+      @refused += 1
+      continue
     }
 
-    spent += Clock.monotonic() - start
+    if tote is not none { @packed += 1 }
+  }
+
+  @spent += Clock.monotonic() - start
+}
+
+// Packs up to `most` items of each order, on its own cart.
+fn shop_one_by_one(edit rng: Rng, orders: [Order], most: Size) -> Bool {
+  var tally = Tally {}
+  for order in orders {
+    var plan = totes.pack(order.items, order.cart)
+    weights = real_weights(edit rng, plan.items)
+    tally.shop(weights.first_items(most), (id, weight) => {
+      if plan.places[id] is :planned(_) { plan.mark_packed_weighing(id, weight) } else { none }
+    })
+
     if not is_right(plan.cart, plan.items, plan.places, weights) { return false }
   }
 
-  Console.print("  one by one: {spent} to pack {packed} and refuse {refused}")
+  Console.print("  one by one: {tally}")
   true
 }
 
 // Packs as many, on one cart that has all of the orders' totes.
 fn shop_together(edit rng: Rng, orders: [Order], most: Size) -> Bool {
   cart = Cart { ..orders[0].cart, totes: orders.sum(order => order.cart.totes) }
-  var plan = totes.pack_shared(orders.map(order => order.items), cart), packed = 0, refused = 0
+  var plan = totes.pack_shared(orders.map(order => order.items), cart), tally = Tally {}
   weights = real_weights(edit rng, plan.items())
-  start = Clock.monotonic()
-  for id, weight in weights.first_items(most * orders.size) {
-    if plan.places()[id] is not :planned(_) { continue }
-    _ = plan.mark_packed_weighing(id, weight) catch TooHeavy(_) {
-      refused += 1
-      continue
-    }
+  first = weights.first_items(most * orders.size)
+  tally.shop(first, (id, weight) => {
+    if plan.places()[id] is :planned(_) { plan.mark_packed_weighing(id, weight) } else { none }
+  })
 
-    packed += 1
-  }
-
-  Console.print("  together: {Clock.monotonic() - start} to pack {packed} and refuse {refused}")
+  Console.print("  together: {tally}")
   is_right(cart, plan.items(), plan.places(), weights)
 }
 
