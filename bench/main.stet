@@ -1,13 +1,17 @@
 // Times the fit test and the planner, and counts the totes that the search saves.
+//
+// It doesn't use the groceries in store.stet, whose kinds overlap. The items here are only food or
+// cleaners, so the totes that each of those needs add up to a close lower bound.
 
 import random { Rng }
 import totes { Amounts, Cart, Item }
 import totes/fit { Parcel, Room, Scale }
 
-const limits = Amounts { weight: 15_000, bulk: 45_000, chilled: 12_000, fragile: 6_000 }
+// This is larger than a store's tote, so the counts here don't compare with the other benchmarks'.
+const large_tote = Amounts { weight: 15_000, bulk: 45_000, chilled: 12_000, fragile: 6_000 }
 
 // One item in 12 is a cleaner that avoids food. Of the food, some is chilled and some fragile.
-fn grocery(edit rng: Rng) -> Item {
+fn simple_item(edit rng: Rng) -> Item {
   weight = 50 + rng.below(50) * rng.below(80)
   bulk = weight + rng.below(3_500)
   match rng.below(12) {
@@ -19,22 +23,22 @@ fn grocery(edit rng: Rng) -> Item {
 }
 
 // About four fill a tote, and all four lanes are tight.
-fn bulky(edit rng: Rng) -> Item {
+fn bulky_item(edit rng: Rng) -> Item {
   size = Amounts {
-    weight: rng.below(limits.weight / 2),
-    bulk: rng.below(limits.bulk / 2),
-    chilled: rng.below(limits.chilled / 2),
-    fragile: rng.below(limits.fragile / 2),
+    weight: rng.below(large_tote.weight / 2),
+    bulk: rng.below(large_tote.bulk / 2),
+    chilled: rng.below(large_tote.chilled / 2),
+    fragile: rng.below(large_tote.fragile / 2),
   }
 
   Item { size, kinds: 1 }
 }
 
 fn totes_by_volume(items: [Item]) -> Int {
-  weight = items.sum(item => Int(item.size.weight)).ceil_div(limits.weight)
-  bulk = items.sum(item => Int(item.size.bulk)).ceil_div(limits.bulk)
-  chilled = items.sum(item => Int(item.size.chilled)).ceil_div(limits.chilled)
-  fragile = items.sum(item => Int(item.size.fragile)).ceil_div(limits.fragile)
+  weight = items.sum(item => Int(item.size.weight)).ceil_div(large_tote.weight)
+  bulk = items.sum(item => Int(item.size.bulk)).ceil_div(large_tote.bulk)
+  chilled = items.sum(item => Int(item.size.chilled)).ceil_div(large_tote.chilled)
+  fragile = items.sum(item => Int(item.size.fragile)).ceil_div(large_tote.fragile)
   max(max(weight, bulk), max(chilled, fragile))
 }
 
@@ -46,7 +50,7 @@ fn lower_bound(items: [Item]) -> Int {
 
 fn time_packing(name: Str, make: fn(edit Rng) -> Item, size: Size, orders: Size) {
   var rng = random.new(1), bound = 0, first_fit = 0, searched = 0, spent = 0s
-  cart = Cart { totes: size, limits }
+  cart = Cart { totes: size, limits: large_tote }
   for _ in 0..orders {
     items = List.filled_by(size, _ => make(edit rng))
     start = Clock.monotonic()
@@ -69,9 +73,10 @@ fn count_fits(room: Room, parcels: [Parcel]) -> Int {
 
 // Tries every parcel in many part-filled totes, so that the answers are hard to predict.
 fn time_fit_test() {
-  scale = Scale(limits)
+  scale = Scale(large_tote)
   var rng = random.new(1), rooms = List<Room>(), room = scale.empty_room()
-  parcels = List.filled_by(10_000, _ => grocery(edit rng)).filter_map(item => scale.measure(item))
+  parcels =
+    List.filled_by(10_000, _ => simple_item(edit rng)).filter_map(item => scale.measure(item))
   for parcel in parcels {
     room = room.after(parcel) else scale.empty_room()
     rooms.push(room)
@@ -89,12 +94,12 @@ fn time_fit_test() {
 fn time_substituting(size: Size, orders: Size) {
   var rng = random.new(1), calls = 0, refused = 0, spent = 0s
   for _ in 0..orders {
-    items = List.filled_by(size, _ => grocery(edit rng))
-    var plan = totes.pack(items, Cart { totes: lower_bound(items), limits })
+    items = List.filled_by(size, _ => simple_item(edit rng))
+    var plan = totes.pack(items, Cart { totes: lower_bound(items), limits: large_tote })
     for id in 0..size {
       if id % 10 == 0 {
         start = Clock.monotonic()
-        _ = plan.substitute(id, [grocery(edit rng)]) catch :no_room { refused += 1 }
+        _ = plan.substitute(id, [simple_item(edit rng)]) catch :no_room { refused += 1 }
         spent += Clock.monotonic() - start
         calls += 1
       } else if plan.places[id] is :planned(_) {
@@ -110,10 +115,10 @@ fn time_substituting(size: Size, orders: Size) {
 
 fn main() {
   time_fit_test()
-  time_packing("groceries", grocery, 60, 200)
-  time_packing("groceries", grocery, 300, 100)
-  time_packing("bulky items", bulky, 30, 100)
-  time_packing("bulky items", bulky, 100, 100)
-  time_packing("groceries", grocery, 100_000, 1)
+  time_packing("simple items", simple_item, 60, 200)
+  time_packing("simple items", simple_item, 300, 100)
+  time_packing("bulky items", bulky_item, 30, 100)
+  time_packing("bulky items", bulky_item, 100, 100)
+  time_packing("simple items", simple_item, 100_000, 1)
   time_substituting(60, 200)
 }

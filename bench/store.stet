@@ -1,4 +1,4 @@
-// Makes up the orders of a store's day.
+// Makes up the orders of a store's day, for every benchmark but main.stet.
 
 import random { Rng }
 import totes { Amounts, Cart, Item, Kinds }
