@@ -49,7 +49,7 @@ pub fn Scale.empty_room(self) -> Room {
 }
 
 // Returns none if the item is over one of the limits by itself.
-pub fn Scale.measure(self, item: Item) -> Parcel? {
+pub inline fn Scale.measure(self, item: Item) -> Parcel? {
   claim (result is not none) == goods.are_within([item], @limits())
   claim if result is some(parcel) { @stands_for(parcel, item) and @empty_room().fits(parcel) }
 

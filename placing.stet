@@ -258,6 +258,6 @@ fn position(numbers: [Size], tote: Size) -> Size {
   numbers.partition_point(number => number < tote)
 }
 
-fn parcel_of(item: Item, scale: Scale) -> Parcel {
+inline fn parcel_of(item: Item, scale: Scale) -> Parcel {
   scale.measure(item) else panic("an item that's too big wasn't marked as such")
 }

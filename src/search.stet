@@ -228,12 +228,13 @@ fn Search.is_hopeless(
 
 // Whether it's certain that the draft's totes can't take all of these pieces too. They come highest
 // priority first.
-pub fn is_overloaded(draft: Layout, pieces: [Piece], effort: Size) -> Bool {
-  claim if result { not draft.could_take(pieces) }
+pub fn is_overloaded(draft: Layout, take pieces: List<Piece>, effort: Size) -> Bool {
+  claim if result { not draft.could_take(old pieces) }
 
   proof layout.could_take_reversed(draft, pieces)
+  pieces.reverse()
   var checker = Search(effort)
-  checker.rules_out(draft, pieces.reversed(), effort / check_divisor)
+  checker.rules_out(draft, pieces, effort / check_divisor)
 }
 
 spec fn is_beyond(draft: Layout, pieces: [Piece], later: [Piece]?) -> Bool {
