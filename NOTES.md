@@ -15,9 +15,6 @@
 12. The fit test has no branches, so millions of placements can be tried each second.
 
 ## Other rules
-- The same calls always give the same plan.
-- A cart's totes are all alike. Each has some chilled space and some fragile space, which may be zero.
-- The four limits are independent. A chilled or fragile item that also takes up bulk has to give both.
 - An item that avoids its own kind goes one to a tote.
 - An item that's within the limits always fits an empty tote. If rounding up would put it over, it takes the whole lane.
 - `pack` numbers totes from 0 with no gaps. After that a tote keeps its number, so emptying one may leave a gap, which the next spare tote fills.
