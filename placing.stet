@@ -218,7 +218,6 @@ fn Plan.fits_beside(self, item: Item, others: [Size], tote: Size) -> Bool {
   scale = Scale(@cart.limits)
   parcel = scale.measure(item) else return false
   room = @rooms_left_by(others, [tote], scale)[0]
-  prove items_at(@items, those_in(@places, others, tote)) == others.map(id => @items[id])
   proof fit.lets_in_another(scale, room, others.map(id => @items[id]), parcel, item)
   room.fits(parcel)
 }

@@ -39,8 +39,6 @@ spec fn are_by_id(pieces: [Piece]) -> Bool {
 proof fn stay_by_id(before: [Piece], after: [Piece]) {
   require are_by_id(before), after.map(piece => piece.id) == before.map(piece => piece.id)
   claim are_by_id(after)
-
-  prove every at in 0..after.size { after.map(each => each.id)[at] == before[at].id }
 }
 
 // Since the item isn't too big, it can be measured.
